@@ -1,0 +1,19 @@
+# Notes
+
+## Open questions about the spec
+- **Does "ordered" mean sorted by key?** We take it so, since the gaps that the spec splits at only
+  make sense then. Keys may repeat. A list whose keys ever fall is refused, and never sorted for the
+  caller.
+- **What's the median of an even number of offsets?** We take the lower of the middle two, so that
+  it's a whole number and an offset that really occurred.
+- **How are the items returned?** As positions in the caller's lists, so nothing is copied, and
+  equal items can be told apart.
+
+## Rules that must always hold
+1. No item is used twice, and pairs never cross in order.
+2. No partner is earlier or later than I allowed.
+3. No other such pairing has more pairs, or as many with less total distance.
+4. No item goes missing: each one is either in a pair or listed as unmatched.
+5. The offsets and their median are those of the pairs that I was given.
+6. Ties are settled the same way every time.
+7. Lists that are in order always get an answer, however large their keys or the tolerance.

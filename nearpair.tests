@@ -1,0 +1,44 @@
+fn positions(left: [Int], right: [Int], tolerance: Tolerance) -> List<(Int, Int)> {
+  pair_keys(left, right, tolerance).pairs.map(pair => (Int(pair.left), Int(pair.right)))
+}
+
+test "each event finds its partner, past those that one side missed" {
+  expect pair_keys([100, 200, 300], [103, 250, 298], Tolerance.either_way(5)).pairs
+    == [Pair { left: 0, right: 0, offset: 3 }, Pair { left: 2, right: 2, offset: -2 }]
+}
+
+test "more pairs are better than nearer ones" {
+  expect positions([0, 10], [10, 20], Tolerance.either_way(10)) == [(0, 0), (1, 1)]
+}
+
+test "the nearest partner wins, and not the first that fits" {
+  expect positions([10], [6, 9, 12], Tolerance.either_way(5)) == [(0, 1)]
+}
+
+test "early and late are separate limits, and both are inclusive" (offset: i8) {
+  pairs = positions([100], [100 + Int(offset)], Tolerance { early: 2, late: 7 })
+  expect pairs.size == Int(-2 <= offset <= 7)
+}
+
+test "an empty list has no pairs" {
+  expect positions([], [], Tolerance.either_way(5)) == []
+  expect positions([1], [], Tolerance.either_way(5)) == []
+  expect positions([], [1], Tolerance.either_way(5)) == []
+}
+
+test "keys and tolerances can be as large as an Int" {
+  (low, high) = (Int.min_value(), Int.max_value())
+  widest = Tolerance.either_way(high)
+  expect positions([low], [high], widest) == []
+  expect positions([0], [low], widest) == []
+  expect positions([low, low, low], [-1, -1, -1], widest) == [(0, 0), (1, 1), (2, 2)]
+  expect positions([high, high], [0, 1, 2], widest) == [(0, 1), (1, 2)]
+}
+
+test "a list that's out of order is refused, at the first key that falls" {
+  exact = Tolerance.either_way(0)
+  expect pair_keys([1, 3, 2, 0], [2, 1], exact) fails OutOfOrder { side: :left, position: 2 }
+  expect pair_keys([], [2, 2, 1], exact) fails OutOfOrder { side: :right, position: 2 }
+  expect "{OutOfOrder { side: :right, position: 2 }}"
+    == "the right list is out of order: item 2 has a smaller key than the one before"
+}

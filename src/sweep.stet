@@ -1,0 +1,110 @@
+// Finds the best pairs of two sorted lists of keys, in time that's linear in their sizes.
+//
+// Merge the lists by key. A best pairing needn't reach over an unmatched item, since that item
+// would be at least as near as the one beyond it. So it's made of *runs*: stretches of the merged
+// list that have as many items from each side, all paired off in order. Only one shortest run can
+// end at any item, which leaves one choice for each: end that run here, or leave the item out.
+//
+// A forward pass makes those choices, and a backward pass reads off the pairs.
+import ./terms { Distance, Pair, Tolerance }
+
+// The distance is wide because one pair's alone can be as large as an Int.
+type Score { pairs: Int = 0, distance: i128 = 0 }
+
+fn Score.beats(self, other: Score) -> Bool {
+  @pairs > other.pairs or (@pairs == other.pairs and @distance < other.distance)
+}
+
+// How far the forward pass has got in one of the lists.
+type Lane {
+  taken: Size = 0,
+  key_sum: i128 = 0,
+  // The unfinished runs that began on this side, oldest first. The last one needs one more item
+  // from the other side, the one before it needs two, and so on. Each is kept as the best score
+  // when it began, less the lanes' totals at that time. Adding the totals at its end then gives its
+  // score, so no run has to be updated in between.
+  open_runs: Deque<Score> = Deque(),
+}
+
+// Drops the runs whose next item would be too far from a partner at `key`, or any later one.
+fn Lane.expire(edit self, keys: [Int], key: Int, reach: Distance) {
+  while not @open_runs.is_empty() and i128(key) - keys[@taken - @open_runs.size] > reach {
+    @open_runs.pop_front()
+  }
+}
+
+// Takes the next item of the merged list, which is on the side of `own`. Returns whether the best
+// score is better with that item than without it.
+fn take_item(key: Int, edit own: Lane, edit other: Lane, edit best: Score) -> Bool {
+  own.open_runs.push_back(Score {
+    pairs: best.pairs - other.taken,
+    distance: best.distance - (other.key_sum - own.key_sum),
+  })
+
+  own.taken += 1
+  own.key_sum += key
+
+  // This side has the later key in each of the run's pairs, so their distances add up to the
+  // difference between its two sums of keys.
+  run = other.open_runs.pop_back() else return false
+  score = Score {
+    pairs: run.pairs + own.taken,
+    distance: run.distance + (own.key_sum - other.key_sum),
+  }
+
+  if not score.beats(best) { return false }
+  best = score
+  true
+}
+
+// Says, for each item of the merged list, whether it improves on the best pairing of those before
+// it. Of two equal keys, the left one comes first.
+fn find_gains(left: [Int], right: [Int], tolerance: Tolerance) -> List<Bool> {
+  var lefts = Lane {}, rights = Lane {}, best = Score {}, gains = List<Bool>()
+  while lefts.taken < left.size or rights.taken < right.size {
+    if is_left_next(left, right, lefts.taken, rights.taken) {
+      key = left[lefts.taken]
+      rights.expire(right, key, tolerance.early)
+      gains.push(take_item(key, edit lefts, edit rights, edit best))
+    } else {
+      key = right[rights.taken]
+      lefts.expire(left, key, tolerance.late)
+      gains.push(take_item(key, edit rights, edit lefts, edit best))
+    }
+  }
+
+  gains
+}
+
+// Whether the merged list goes on with a left item, after i left items and j right ones.
+pub fn is_left_next(left: [Int], right: [Int], i: Size, j: Size) -> Bool {
+  i < left.size and (j == right.size or left[i] <= right[j])
+}
+
+// Whether the first i left items and the first j right ones are a prefix of the merged list.
+fn is_merged_prefix(left: [Int], right: [Int], i: Size, j: Size) -> Bool {
+  (i == 0 or j == right.size or left[i - 1] <= right[j])
+    and (j == 0 or i == left.size or right[j - 1] < left[i])
+}
+
+// Returns the pairs of a best pairing, in order.
+pub fn best_pairs(left: [Int], right: [Int], tolerance: Tolerance) -> List<Pair> {
+  gains = find_gains(left, right, tolerance)
+  var pairs = List<Pair>(), i = left.size, j = right.size
+  while i > 0 and j > 0 {
+    // A run is finished once the items that remain are a prefix of the merged list again.
+    is_inside_run = not is_merged_prefix(left, right, i, j)
+    if is_inside_run or gains[i + j - 1] {
+      i -= 1
+      j -= 1
+      pairs.push(Pair { left: i, right: j, offset: right[j] - left[i] })
+    } else if left[i - 1] <= right[j - 1] {
+      j -= 1
+    } else {
+      i -= 1
+    }
+  }
+
+  pairs.reverse()
+  pairs
+}

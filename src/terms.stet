@@ -1,0 +1,16 @@
+// The values that every stage of the pairing works with.
+
+pub type Distance = Int where it >= 0
+
+// How far a right item's key may be before (`early`) or after (`late`) its left partner's. Both
+// limits are inclusive.
+pub data Tolerance { early: Distance, late: Distance }
+
+// Allows the same distance in both directions.
+pub fn Tolerance.either_way(distance: Distance) -> Tolerance {
+  Tolerance { early: distance, late: distance }
+}
+
+// The positions of two partners in their lists. The offset is the right key minus the left key, so
+// it's positive if the right item is late.
+pub data Pair { left: Size, right: Size, offset: Int }

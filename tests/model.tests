@@ -1,0 +1,60 @@
+// Compares the package with slow, plain versions that are written from the spec's words.
+import nearpair { Pair, Tolerance, pair_keys }
+import random
+
+// The number of pairs and the negated total distance, so that a larger merit is better.
+type Merit = (Int, i128)
+
+fn allowed_distance(left_key: Int, right_key: Int, tolerance: Tolerance) -> i128? {
+  offset = i128(right_key) - left_key
+  if -tolerance.early <= offset <= tolerance.late { offset.abs() } else { none }
+}
+
+// The textbook table, which has the best merit for every two prefixes.
+fn best_merit(left: [Int], right: [Int], tolerance: Tolerance) -> Merit {
+  var above = List<Merit>.filled(right.size + 1, (0, 0))
+  for left_key in left {
+    var row: List<Merit> = [(0, 0)]
+    for j, right_key in right {
+      var best = max(row[j], above[j + 1])
+      if allowed_distance(left_key, right_key, tolerance) is some(distance) {
+        best = max(best, (above[j].0 + 1, above[j].1 - distance))
+      }
+
+      row.push(best)
+    }
+
+    above = row
+  }
+
+  above[right.size]
+}
+
+fn check_against_table(left: [Int], right: [Int], tolerance: Tolerance) {
+  pairs = pair_keys(left, right, tolerance).pairs
+  var total: i128 = 0
+  for at, pair in pairs {
+    expect at == 0 or (pairs[at - 1].left < pair.left and pairs[at - 1].right < pair.right)
+    expect pair.offset == right[pair.right] - left[pair.left]
+    expect -tolerance.early <= pair.offset <= tolerance.late
+    total += pair.offset.abs()
+  }
+
+  expect (Int(pairs.size), -total) == best_merit(left, right, tolerance)
+}
+
+test "any keys get a best pairing" (left: List<Int>, right: List<Int>, tolerance: Tolerance) {
+  check_against_table(left.sorted(), right.sorted(), tolerance)
+}
+
+fn random_keys(edit rng: random.Rng, span: Int) -> List<Int> {
+  List.filled_by(rng.below(60), _ => Int(rng.below(span))).sorted()
+}
+
+test "crowded lists get a best pairing" (seed: u64) {
+  var rng = random.new(seed)
+  span = 1 + rng.below(300)
+  left = random_keys(edit rng, span)
+  right = random_keys(edit rng, span)
+  check_against_table(left, right, Tolerance { early: rng.below(40), late: rng.below(40) })
+}

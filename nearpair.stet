@@ -5,6 +5,7 @@ pub module
 
 import ./src/sweep
 import ./src/terms
+import ./src/ties
 
 pub type Distance = terms.Distance
 pub type Tolerance = terms.Tolerance
@@ -26,11 +27,15 @@ OutOfOrder is Shown {
   }
 }
 
-// Finds the pairing that has the most pairs, and then the least total distance.
+// Finds the pairing that has the most pairs, and then the least total distance. Of those that
+// tie, it returns the one that uses the earliest items.
 pub fn pair_keys(left: [Int], right: [Int], tolerance: Tolerance) -> Pairing fails OutOfOrder {
   check_order(left, :left)
   check_order(right, :right)
-  Pairing { pairs: sweep.best_pairs(left, right, tolerance) }
+
+  var pairs = sweep.best_pairs(left, right, tolerance)
+  ties.prefer_earliest(left, right, edit pairs)
+  Pairing { pairs }
 }
 
 fn check_order(keys: [Int], side: Side) fails OutOfOrder {

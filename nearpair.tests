@@ -20,6 +20,16 @@ test "early and late are separate limits, and both are inclusive" (offset: i8) {
   expect pairs.size == Int(-2 <= offset <= 7)
 }
 
+test "of two partners that are as near, the earlier one wins" {
+  expect positions([10], [8, 12], Tolerance.either_way(5)) == [(0, 0)]
+  expect positions([8, 12], [10], Tolerance.either_way(5)) == [(0, 0)]
+}
+
+test "of items with the same key, the first ones win" {
+  expect positions([5, 5, 5], [each(4, 5, 6), 7], Tolerance.either_way(2)) == [(0, 0), (1, 1)]
+  expect positions([each(4, 5, 6), 7], [5, 5, 5], Tolerance.either_way(2)) == [(0, 0), (1, 1)]
+}
+
 test "an empty list has no pairs" {
   expect positions([], [], Tolerance.either_way(5)) == []
   expect positions([1], [], Tolerance.either_way(5)) == []

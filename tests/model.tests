@@ -58,3 +58,59 @@ test "crowded lists get a best pairing" (seed: u64) {
   right = random_keys(edit rng, span)
   check_against_table(left, right, Tolerance { early: rng.below(40), late: rng.below(40) })
 }
+
+// Every pairing that the rules allow.
+fn all_pairings(left: [Int], right: [Int], tolerance: Tolerance) -> List<List<Pair>> {
+  var pairings: List<List<Pair>> = [[]]
+  for i, left_key in left {
+    for j, right_key in right {
+      if allowed_distance(left_key, right_key, tolerance) is none { continue }
+      for earlier in all_pairings(left[..i], right[..j], tolerance) {
+        pairings.push(earlier + [Pair { left: i, right: j, offset: right_key - left_key }])
+      }
+    }
+  }
+
+  pairings
+}
+
+fn merit(pairs: [Pair]) -> Merit { (pairs.size, -pairs.sum(pair => pair.offset.abs())) }
+
+fn check_against_search(left: [Int], right: [Int], tolerance: Tolerance) {
+  pairs = pair_keys(left, right, tolerance).pairs
+  rivals = all_pairings(left, right, tolerance)
+  expect rivals.has(pairs)
+  for rival in rivals {
+    expect merit(rival) <= merit(pairs)
+    if merit(rival) < merit(pairs) { continue }
+    for at, pair in pairs {
+      expect pair.left <= rival[at].left and pair.right <= rival[at].right
+    }
+  }
+}
+
+// Every sorted list of up to `size` keys below `span`.
+fn sorted_lists(size: Int, span: Int) -> List<List<Int>> {
+  var lists: List<List<Int>> = [[]]
+  if size == 0 { return lists }
+  for last in 0..span {
+    for earlier in sorted_lists(size - 1, last + 1) { lists.push(earlier + [last]) }
+  }
+
+  lists
+}
+
+test "all short lists get the earliest of their best pairings" {
+  tolerance = Tolerance { early: each(0..4), late: each(0..4) }
+  lists = sorted_lists(4, 4)
+  for left in lists {
+    for right in lists { check_against_search(left, right, tolerance) }
+  }
+}
+
+test "longer lists get the earliest of their best pairings" (seed: u64) {
+  var rng = random.new(seed)
+  left = List.filled_by(rng.below(9), _ => Int(rng.below(12))).sorted()
+  right = List.filled_by(rng.below(9), _ => Int(rng.below(12))).sorted()
+  check_against_search(left, right, Tolerance { early: rng.below(6), late: rng.below(6) })
+}

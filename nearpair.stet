@@ -3,7 +3,7 @@
 
 pub module
 
-import ./src/sweep
+import ./src/parts
 import ./src/terms
 import ./src/ties
 
@@ -33,7 +33,7 @@ pub fn pair_keys(left: [Int], right: [Int], tolerance: Tolerance) -> Pairing fai
   check_order(left, :left)
   check_order(right, :right)
 
-  var pairs = sweep.best_pairs(left, right, tolerance)
+  var pairs = parts.best_pairs(left, right, tolerance)
   ties.prefer_earliest(left, right, edit pairs)
   Pairing { pairs }
 }

@@ -4,6 +4,7 @@
 pub module
 
 import ./src/parts
+import ./src/summary
 import ./src/terms
 import ./src/ties
 
@@ -14,6 +15,12 @@ pub type Pair = terms.Pair
 pub data Pairing {
   // In the order of both lists.
   pairs: List<Pair>,
+  // The positions of the items that have no partner, in order.
+  unmatched_left: List<Size>,
+  unmatched_right: List<Size>,
+  // Of an even number of offsets, it's the lower of the middle two. It's none if there are no
+  // pairs.
+  median_offset: Int?,
 }
 
 pub type Side = left | right
@@ -35,7 +42,12 @@ pub fn pair_keys(left: [Int], right: [Int], tolerance: Tolerance) -> Pairing fai
 
   var pairs = parts.best_pairs(left, right, tolerance)
   ties.prefer_earliest(left, right, edit pairs)
-  Pairing { pairs }
+  Pairing {
+    unmatched_left: summary.unused_positions(left.size, pairs.map(pair => pair.left)),
+    unmatched_right: summary.unused_positions(right.size, pairs.map(pair => pair.right)),
+    median_offset: summary.median(pairs.map(pair => pair.offset)),
+    pairs,
+  }
 }
 
 fn check_order(keys: [Int], side: Side) fails OutOfOrder {

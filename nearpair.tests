@@ -52,3 +52,20 @@ test "a list that's out of order is refused, at the first key that falls" {
   expect "{OutOfOrder { side: :right, position: 2 }}"
     == "the right list is out of order: item 2 has a smaller key than the one before"
 }
+
+test "the items without a partner are listed for each side" {
+  pairing = pair_keys([0, 100, 200, 300], [101, 150, 299, 400, 500], Tolerance.either_way(5))
+  expect pairing.unmatched_left == [0, 2]
+  expect pairing.unmatched_right == [1, 3, 4]
+}
+
+test "the median is the middle offset, or the lower of the middle two" {
+  tolerance = Tolerance.either_way(9)
+  expect pair_keys([0, 100, 200], [9, 98, 201], tolerance).median_offset == 1
+  expect pair_keys([0, 100, 200, 300], [9, 98, 204, 299], tolerance).median_offset == -1
+}
+
+test "with no pairs, everything is unmatched and there's no median" {
+  expect pair_keys([1, 2], [50], Tolerance.either_way(5))
+    == Pairing { pairs: [], unmatched_left: [0, 1], unmatched_right: [0], median_offset: none }
+}

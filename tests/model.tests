@@ -1,5 +1,5 @@
 // Compares the package with slow, plain versions that are written from the spec's words.
-import nearpair { Pair, Tolerance, pair_keys }
+import nearpair { Pair, Pairing, Tolerance, pair_keys }
 import random
 
 // The number of pairs and the negated total distance, so that a larger merit is better.
@@ -30,8 +30,24 @@ fn best_merit(left: [Int], right: [Int], tolerance: Tolerance) -> Merit {
   above[right.size]
 }
 
+fn check_summary(left: [Int], right: [Int], pairing: Pairing) {
+  pairs = pairing.pairs
+  expect pairing.unmatched_left
+    == List.filled_by(left.size, i => Size(i)).filter(i => pairs.all(pair => pair.left != i))
+  expect pairing.unmatched_right
+    == List.filled_by(right.size, j => Size(j)).filter(j => pairs.all(pair => pair.right != j))
+
+  // The median is the least offset that at least half of the offsets don't exceed.
+  offsets = pairs.map(pair => pair.offset)
+  expect pairing.median_offset
+    == offsets.filter(offset => 2 * offsets.count(other => other <= offset) >= offsets.size).min()
+}
+
 fn check_against_table(left: [Int], right: [Int], tolerance: Tolerance) {
-  pairs = pair_keys(left, right, tolerance).pairs
+  pairing = pair_keys(left, right, tolerance)
+  check_summary(left, right, pairing)
+
+  pairs = pairing.pairs
   var total: i128 = 0
   for at, pair in pairs {
     expect at == 0 or (pairs[at - 1].left < pair.left and pairs[at - 1].right < pair.right)

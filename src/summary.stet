@@ -1,0 +1,18 @@
+// Works out what a pairing reports besides its pairs.
+
+// The positions below `size` that aren't in `used`, which is strictly increasing.
+pub fn unused_positions(size: Size, used: [Size]) -> List<Size> {
+  var unused = List<Size>(), next: Size = 0
+  for position in 0..size {
+    if next < used.size and used[next] == position { next += 1 } else { unused.push(position) }
+  }
+
+  unused
+}
+
+// The middle number, or the lower of the middle two. It's none if there are no numbers.
+pub fn median(take numbers: List<Int>) -> Int? {
+  if numbers.is_empty() { return none }
+  numbers.sort_by_int(number => number)
+  numbers[(numbers.size - 1) / 2]
+}

@@ -35,7 +35,19 @@ OutOfOrder is Shown {
 }
 
 // Finds the pairing that has the most pairs, and then the least total distance. Of those that
-// tie, it returns the one that uses the earliest items.
+// tie, it returns the one that uses the earliest items. Each list has to be in order of its key,
+// and each item's key is asked for once.
+pub fn pair_by<Left: Any, Right: Any>(
+  left: [Left],
+  right: [Right],
+  left_key: fn(Left) -> Int,
+  right_key: fn(Right) -> Int,
+  tolerance: Tolerance,
+) -> Pairing fails OutOfOrder {
+  pair_keys(left.map(left_key), right.map(right_key), tolerance)
+}
+
+// The same as `pair_by`, for lists that are their own keys.
 pub fn pair_keys(left: [Int], right: [Int], tolerance: Tolerance) -> Pairing fails OutOfOrder {
   check_order(left, :left)
   check_order(right, :right)

@@ -69,3 +69,24 @@ test "with no pairs, everything is unmatched and there's no median" {
   expect pair_keys([1, 2], [50], Tolerance.either_way(5))
     == Pairing { pairs: [], unmatched_left: [0, 1], unmatched_right: [0], median_offset: none }
 }
+
+data Flash { seconds: Int }
+data Clap { label: Text, ms: Int }
+
+test "the lists can hold different types, each with its own key" {
+  flashes = [Flash { seconds: 1 }, Flash { seconds: 5 }]
+  claps = [Clap { label: "door", ms: 900 }, Clap { label: "thunder", ms: 5_300 }]
+  tolerance = Tolerance { early: 0, late: 500 }
+  pairing = pair_by(flashes, claps, flash => flash.seconds * 1000, clap => clap.ms, tolerance)
+  expect pairing.pairs == [Pair { left: 1, right: 1, offset: 300 }]
+  expect pairing.unmatched_right.map(at => claps[at].label) == ["door"]
+}
+
+test "the order that counts is that of the keys" {
+  exact = Tolerance.either_way(0)
+  expect pair_by([3, 2], [3, 2], n => -n, n => -n, exact).pairs.size == 2
+  expect pair_by([2, 3], [2, 3], n => n, n => -n, exact) fails OutOfOrder {
+    side: :right,
+    position: 1,
+  }
+}

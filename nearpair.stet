@@ -4,6 +4,7 @@
 pub module
 
 import ./src/parts
+import ./src/rules { is_ascending }
 import ./src/summary
 import ./src/terms
 import ./src/ties
@@ -63,6 +64,8 @@ pub fn pair_keys(left: [Int], right: [Int], tolerance: Tolerance) -> Pairing fai
 }
 
 fn check_order(keys: [Int], side: Side) fails OutOfOrder {
+  claim succeeds == is_ascending(keys)
+
   for position in 1..keys.size {
     if keys[position] < keys[position - 1] { fail OutOfOrder { side, position } }
   }

@@ -1,4 +1,5 @@
 // Works out what a pairing reports besides its pairs.
+import ./rules { is_median }
 
 // The positions below `size` that aren't in `used`, which is strictly increasing.
 pub fn unused_positions(size: Size, used: [Size]) -> List<Size> {
@@ -12,6 +13,12 @@ pub fn unused_positions(size: Size, used: [Size]) -> List<Size> {
 
 // The middle number, or the lower of the middle two. It's none if there are no numbers.
 pub fn median(take numbers: List<Int>) -> Int? {
+  claim if result is some(middle) {
+    is_median(old numbers, middle)
+  } else {
+    (old numbers).is_empty()
+  }
+
   if numbers.is_empty() { return none }
   numbers.sort_by_int(number => number)
   numbers[(numbers.size - 1) / 2]

@@ -1,8 +1,44 @@
 // The terms that the package's claims are written in. None of this is compiled.
+import ./terms { Pair, Tolerance }
 
 pub spec fn is_ascending(keys: [Int]) -> Bool {
   every j in 0..keys.size {
     every i in 0..j { keys[i] <= keys[j] }
+  }
+}
+
+// Each pair is of two real items, has their offset, and is within the tolerance. No two pairs share
+// an item or cross.
+pub spec fn is_allowed(left: [Int], right: [Int], tolerance: Tolerance, pairs: [Pair]) -> Bool {
+  (every pair in pairs { is_allowed_pair(left, right, tolerance, pair) }) and is_in_order(pairs)
+}
+
+pub spec fn is_allowed_pair(left: [Int], right: [Int], tolerance: Tolerance, pair: Pair) -> Bool {
+  pair.left < left.size
+    and pair.right < right.size
+    and pair.offset == right[pair.right] - left[pair.left]
+    and -tolerance.early <= pair.offset <= tolerance.late
+}
+
+pub spec fn is_in_order(pairs: [Pair]) -> Bool {
+  every j in 0..pairs.size {
+    every i in 0..j {
+      pairs[i].left < pairs[j].left and pairs[i].right < pairs[j].right
+    }
+  }
+}
+
+pub spec fn total_distance(pairs: [Pair]) -> Int {
+  pairs.sum(pair => max(pair.offset, -pair.offset))
+}
+
+// No allowed pairing has more pairs, or as many with less total distance.
+pub spec fn is_unbeaten(left: [Int], right: [Int], tolerance: Tolerance, pairs: [Pair]) -> Bool {
+  every rival: List<Pair> {
+    if is_allowed(left, right, tolerance, rival) {
+      rival.size < pairs.size
+        or (rival.size == pairs.size and total_distance(rival) >= total_distance(pairs))
+    }
   }
 }
 

@@ -17,6 +17,9 @@ fn Score.beats(self, other: Score) -> Bool {
 
 // How far the forward pass has got in one of the lists.
 type Lane {
+  keys: [Int],
+  // How far beyond one of these keys its partner's may be.
+  reach: Distance,
   taken: Size = 0,
   key_sum: i128 = 0,
   // The unfinished runs that began on this side, oldest first. The last one needs one more item
@@ -27,15 +30,17 @@ type Lane {
 }
 
 // Drops the runs whose next item would be too far from a partner at `key`, or any later one.
-fn Lane.expire(edit self, keys: [Int], key: Int, reach: Distance) {
-  while not @open_runs.is_empty() and i128(key) - keys[@taken - @open_runs.size] > reach {
+fn Lane.expire(edit self, key: Int) {
+  while not @open_runs.is_empty() and i128(key) - @keys[@taken - @open_runs.size] > @reach {
     @open_runs.pop_front()
   }
 }
 
 // Takes the next item of the merged list, which is on the side of `own`. Returns whether the best
 // score is better with that item than without it.
-fn take_item(key: Int, edit own: Lane, edit other: Lane, edit best: Score) -> Bool {
+fn take_item(edit own: Lane, edit other: Lane, edit best: Score) -> Bool {
+  key = own.keys[own.taken]
+  other.expire(key)
   own.open_runs.push_back(Score {
     pairs: best.pairs - other.taken,
     distance: best.distance - (other.key_sum - own.key_sum),
@@ -60,16 +65,14 @@ fn take_item(key: Int, edit own: Lane, edit other: Lane, edit best: Score) -> Bo
 // Says, for each item of the merged list, whether it improves on the best pairing of those before
 // it. Of two equal keys, the left one comes first.
 fn find_gains(left: [Int], right: [Int], tolerance: Tolerance) -> List<Bool> {
-  var lefts = Lane {}, rights = Lane {}, best = Score {}, gains = List<Bool>()
+  var lefts = Lane { keys: left, reach: tolerance.late }
+  var rights = Lane { keys: right, reach: tolerance.early }
+  var best = Score {}, gains = List<Bool>()
   while lefts.taken < left.size or rights.taken < right.size {
     if is_left_next(left, right, lefts.taken, rights.taken) {
-      key = left[lefts.taken]
-      rights.expire(right, key, tolerance.early)
-      gains.push(take_item(key, edit lefts, edit rights, edit best))
+      gains.push(take_item(edit lefts, edit rights, edit best))
     } else {
-      key = right[rights.taken]
-      lefts.expire(left, key, tolerance.late)
-      gains.push(take_item(key, edit rights, edit lefts, edit best))
+      gains.push(take_item(edit rights, edit lefts, edit best))
     }
   }
 

@@ -1,6 +1,6 @@
 // The textbook table of the best pairing for every two prefixes. It's only here for the proofs,
 // which show that the code reaches the table's last entry, and that nothing does better than that.
-import ./rules { is_allowed, is_unbeaten, total_distance }
+import ./rules { is_allowed, is_ascending, is_unbeaten, total_distance }
 import ./terms { Pair, Tolerance }
 
 // One number ranks pairings, since a pair is worth more than any total distance can be.
@@ -30,7 +30,78 @@ pub spec fn Table.best(self, i: Int, j: Int) -> Int {
   max(max(@best(i - 1, j), @best(i, j - 1)), @best(i - 1, j - 1) + @gain(i - 1, j - 1))
 }
 
-proof fn more_items_never_hurt(table: Table, i: Int, j: Int, more_i: Int, more_j: Int) {
+pub spec fn Table.is_valid(self) -> Bool {
+  is_ascending(@left) and is_ascending(@right) and 0 <= @early < 1 << 63 and 0 <= @late < 1 << 63
+}
+
+pub spec fn Table.flipped(self) -> Table {
+  Table { left: @right, right: @left, early: @late, late: @early }
+}
+
+// Whether the best for these prefixes is lost without the last right item.
+pub spec fn Table.needs_right(self, i: Int, j: Int) -> Bool { @best(i, j) > @best(i, j - 1) }
+
+pub spec fn Table.needs_left(self, i: Int, j: Int) -> Bool { @best(i, j) > @best(i - 1, j) }
+
+pub proof fn flipping_keeps_best(table: Table, i: Int, j: Int) {
+  decreases max(i + j, 0)
+  claim table.flipped().best(j, i) == table.best(i, j)
+
+  if i > 0 and j > 0 {
+    flipping_keeps_best(table, i - 1, j)
+    flipping_keeps_best(table, i, j - 1)
+    flipping_keeps_best(table, i - 1, j - 1)
+  }
+}
+
+// The item with the latest key is either left out, or paired with the other side's last one.
+pub proof fn latest_right_has_two_choices(table: Table, i: Int, j: Int) {
+  require table.is_valid(), 0 < i <= table.left.size, 0 < j <= table.right.size
+  require table.left[i - 1] <= table.right[j - 1]
+  decreases i
+  claim table.best(i, j)
+    == max(table.best(i, j - 1), table.best(i - 1, j - 1) + table.gain(i - 1, j - 1))
+
+  if i > 1 {
+    latest_right_has_two_choices(table, i - 1, j)
+    prove table.gain(i - 2, j - 1) <= table.gain(i - 1, j - 1)
+  }
+}
+
+// Why a best pairing is made of runs. If the latest item is needed, it's paired, and so is the item
+// before it if that lies between the two partners.
+pub proof fn needed_right_is_paired(table: Table, i: Int, j: Int) {
+  require table.is_valid(), 0 < i <= table.left.size, 0 < j <= table.right.size
+  require table.left[i - 1] <= table.right[j - 1], table.needs_right(i, j)
+  claim table.right[j - 1] - table.left[i - 1] <= table.late
+  claim table.best(i, j)
+    == table.best(i - 1, j - 1) + worth(1, table.right[j - 1] - table.left[i - 1])
+  claim if j > 1 and table.left[i - 1] <= table.right[j - 2] { table.needs_right(i - 1, j - 1) }
+
+  latest_right_has_two_choices(table, i, j)
+  more_items_never_hurt(table, i - 1, j - 1, i, j - 1)
+  if j > 1 and table.left[i - 1] <= table.right[j - 2] {
+    latest_right_has_two_choices(table, i, j - 1)
+    prove table.gain(i - 1, j - 1) <= table.gain(i - 1, j - 2)
+  }
+}
+
+pub proof fn needed_left_is_paired(table: Table, i: Int, j: Int) {
+  require table.is_valid(), 0 < i <= table.left.size, 0 < j <= table.right.size
+  require table.right[j - 1] <= table.left[i - 1], table.needs_left(i, j)
+  claim table.left[i - 1] - table.right[j - 1] <= table.early
+  claim table.best(i, j)
+    == table.best(i - 1, j - 1) + worth(1, table.left[i - 1] - table.right[j - 1])
+  claim if i > 1 and table.right[j - 1] <= table.left[i - 2] { table.needs_left(i - 1, j - 1) }
+
+  flipping_keeps_best(table, i, j)
+  flipping_keeps_best(table, i - 1, j)
+  flipping_keeps_best(table, i - 1, j - 1)
+  flipping_keeps_best(table, i - 2, j - 1)
+  needed_right_is_paired(table.flipped(), j, i)
+}
+
+pub proof fn more_items_never_hurt(table: Table, i: Int, j: Int, more_i: Int, more_j: Int) {
   require 0 <= i <= more_i, 0 <= j <= more_j
   decreases more_i + more_j
   claim table.best(i, j) <= table.best(more_i, more_j)

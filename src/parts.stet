@@ -1,9 +1,12 @@
 // Splits the lists at the gaps that no pair can cross, and pairs each part by itself.
+import ./rules { is_ascending }
 import ./sweep
 import ./terms { Pair, Tolerance }
 
 // Returns the pairs of a best pairing, in order.
 pub fn best_pairs(left: [Int], right: [Int], tolerance: Tolerance) -> List<Pair> {
+  proved require is_ascending(left) and is_ascending(right)
+
   var pairs = List<Pair>(), i: Size = 0, j: Size = 0
   while i < left.size and j < right.size {
     (left_end, right_end) = next_gap(left, right, tolerance, i, j)

@@ -6,6 +6,12 @@
 // end at any item, which leaves one choice for each: end that run here, or leave the item out.
 //
 // A forward pass makes those choices, and a backward pass reads off the pairs.
+part sweep_proof
+
+import ./rules { is_ascending }
+import ./table {
+  Table, flipping_keeps_best, more_items_never_hurt, needed_right_is_paired, table_for, worth,
+}
 import ./terms { Distance, Pair, Tolerance }
 
 // The distance is wide because one pair's alone can be as large as an Int.
@@ -31,7 +37,17 @@ type Lane {
 
 // Drops the runs whose next item would be too far from a partner at `key`, or any later one.
 fn Lane.expire(edit self, key: Int) {
+  proved require @open_runs.size <= @taken <= @keys.size
+  spec runs = old @open_runs.items()
+  claim @open_runs.size <= runs.size and @open_runs.items() == runs[runs.size - @open_runs.size..]
+  claim every at in @taken - runs.size..@taken - @open_runs.size { key - @keys[at] > @reach }
+  claim @open_runs.size == 0 or key - @keys[@taken - @open_runs.size] <= @reach
+
   while not @open_runs.is_empty() and i128(key) - @keys[@taken - @open_runs.size] > @reach {
+    invariant @open_runs.size <= runs.size
+    invariant @open_runs.items() == runs[runs.size - @open_runs.size..]
+    invariant every at in @taken - runs.size..@taken - @open_runs.size { key - @keys[at] > @reach }
+
     @open_runs.pop_front()
   }
 }
@@ -39,13 +55,35 @@ fn Lane.expire(edit self, key: Int) {
 // Takes the next item of the merged list, which is on the side of `own`. Returns whether the best
 // score is better with that item than without it.
 fn take_item(edit own: Lane, edit other: Lane, edit best: Score) -> Bool {
+  spec table = table_of(old other, old own)
+  proved require table_of(other, own).is_valid() and own.taken < own.keys.size
+  proved require own.is_tracking(other) and other.is_tracking(own)
+  proved require other.taken == 0 or other.keys[other.taken - 1] <= own.keys[own.taken]
+  proved require best.worth() == table_of(other, own).best(other.taken, own.taken)
+  claim table_of(other, own) == table
+  claim own.taken == old own.taken + 1 and other.taken == old other.taken
+  claim own.is_tracking(other) and other.is_tracking(own)
+  claim best.worth() == table.best(other.taken, own.taken)
+  claim result == table.needs_right(other.taken, own.taken)
+
   key = own.keys[own.taken]
   other.expire(key)
-  own.open_runs.push_back(Score {
+  proof runs_advance(
+    table,
+    (old other).open_runs.items(),
+    other.open_runs.items(),
+    other.taken,
+    own.taken,
+  )
+
+  opened = Score {
     pairs: best.pairs - other.taken,
     distance: best.distance - (other.key_sum - own.key_sum),
-  })
+  }
 
+  proof flipping_keeps_best(table, other.taken, own.taken)
+  proof a_run_opens(table.flipped(), own.open_runs.items(), opened, own.taken, other.taken)
+  own.open_runs.push_back(opened)
   own.taken += 1
   own.key_sum += key
 
@@ -65,15 +103,31 @@ fn take_item(edit own: Lane, edit other: Lane, edit best: Score) -> Bool {
 // Says, for each item of the merged list, whether it improves on the best pairing of those before
 // it. Of two equal keys, the left one comes first.
 fn find_gains(left: [Int], right: [Int], tolerance: Tolerance) -> List<Bool> {
+  spec table = table_for(left, right, tolerance)
+  proved require table_for(left, right, tolerance).is_valid()
+  claim result.size == left.size + right.size and are_gains(table, result)
+
   var lefts = Lane { keys: left, reach: tolerance.late }
   var rights = Lane { keys: right, reach: tolerance.early }
   var best = Score {}, gains = List<Bool>()
   while lefts.taken < left.size or rights.taken < right.size {
+    invariant table_of(lefts, rights) == table
+    invariant lefts.is_tracking(rights) and rights.is_tracking(lefts)
+    invariant is_on_path(table, lefts.taken, rights.taken)
+    invariant best.worth() == table.best(lefts.taken, rights.taken)
+    invariant gains.size == lefts.taken + rights.taken and are_gains(table, gains)
+
+    spec (i, j) = (lefts.taken, rights.taken)
+    spec before = gains
     if is_left_next(left, right, lefts.taken, rights.taken) {
+      proof flipping_keeps_best(table, i, j)
+      proof flipping_keeps_best(table, i + 1, j)
       gains.push(take_item(edit lefts, edit rights, edit best))
     } else {
       gains.push(take_item(edit rights, edit lefts, edit best))
     }
+
+    proof a_gain_is_added(table, before, gains[i + j], lefts.taken, rights.taken)
   }
 
   gains
@@ -92,6 +146,8 @@ fn is_merged_prefix(left: [Int], right: [Int], i: Size, j: Size) -> Bool {
 
 // Returns the pairs of a best pairing, in order.
 pub fn best_pairs(left: [Int], right: [Int], tolerance: Tolerance) -> List<Pair> {
+  proved require is_ascending(left) and is_ascending(right)
+
   gains = find_gains(left, right, tolerance)
   var pairs = List<Pair>(), i = left.size, j = right.size
   while i > 0 and j > 0 {

@@ -1,0 +1,151 @@
+// Why the sweep's open runs are enough to work out the table along the merged list.
+//
+// These are written for runs that began on the left. The right's use the flipped table. After i
+// left items and j right ones, a run that needs i - row more right items is a pairing of the first
+// `row` left items with the first j right ones.
+part of sweep
+
+spec fn table_of(lefts: Lane, rights: Lane) -> Table {
+  Table { left: lefts.keys, right: rights.keys, early: rights.reach, late: lefts.reach }
+}
+
+spec fn Score.worth(self) -> Int { worth(@pairs, @distance) }
+
+// All that the forward pass keeps true of one lane.
+spec fn Lane.is_tracking(self, other: Lane) -> Bool {
+  @taken <= @keys.size
+    and other.taken <= other.keys.size
+    and @key_sum == @keys[..@taken].sum()
+    and are_open(table_of(self, other), @open_runs.items(), @taken, other.taken)
+}
+
+// The runs belong to the last rows, and no earlier row matters.
+spec fn are_open(table: Table, runs: [Score], i: Int, j: Int) -> Bool {
+  runs.size <= i <= table.left.size
+    and 0 <= j <= table.right.size
+    and (every row in 0..i - runs.size { not matters(table, row, j) })
+    and every at, run in runs { is_open(table, run, i - runs.size + at, j) }
+}
+
+// A run never does better than the table, and does as well wherever that matters.
+spec fn is_open(table: Table, run: Score, row: Int, j: Int) -> Bool {
+  require 0 <= row < table.left.size, 0 <= j <= table.right.size
+
+  run_worth(table, run, row, j) <= table.best(row, j)
+    and if matters(table, row, j) { run_worth(table, run, row, j) == table.best(row, j) }
+}
+
+// A row stops mattering once it can do without a right item that its next item could have had.
+spec fn matters(table: Table, row: Int, j: Int) -> Bool {
+  require 0 <= row < table.left.size, 0 <= j <= table.right.size
+
+  j == 0 or table.right[j - 1] < table.left[row] or table.needs_right(row, j)
+}
+
+spec fn run_worth(table: Table, run: Score, row: Int, j: Int) -> Int {
+  require 0 <= row <= table.left.size, 0 <= j <= table.right.size
+
+  worth(run.pairs + j, run.distance + table.right[..j].sum() - table.left[..row].sum())
+}
+
+proof fn a_run_grows(table: Table, run: Score, row: Int, j: Int) {
+  require table.is_valid(), 0 <= row < table.left.size, 0 <= j < table.right.size
+  require 0 <= table.right[j] - table.left[row] <= table.late, is_open(table, run, row, j)
+  claim run_worth(table, run, row + 1, j + 1) <= table.best(row + 1, j + 1)
+  claim if table.needs_right(row + 1, j + 1) {
+    run_worth(table, run, row + 1, j + 1) == table.best(row + 1, j + 1)
+  }
+
+  prove run_worth(table, run, row + 1, j + 1) == run_worth(table, run, row, j) + table.gain(row, j)
+
+  if table.needs_right(row + 1, j + 1) { needed_right_is_paired(table, row + 1, j + 1) }
+}
+
+proof fn a_dropped_run_is_not_missed(table: Table, row: Int, j: Int) {
+  require table.is_valid(), 0 <= row < table.left.size, 0 <= j < table.right.size
+  require table.left[row] <= table.right[j]
+  require not matters(table, row, j) or table.right[j] - table.left[row] > table.late
+  claim not table.needs_right(row + 1, j + 1)
+
+  if table.needs_right(row + 1, j + 1) { needed_right_is_paired(table, row + 1, j + 1) }
+}
+
+// Taking a right item moves each run that's within reach to the next row, and ends the last one.
+proof fn runs_advance(table: Table, runs: [Score], kept: [Score], i: Int, j: Int) {
+  require table.is_valid(), are_open(table, runs, i, j), j < table.right.size
+  require i == 0 or table.left[i - 1] <= table.right[j]
+  require kept.size <= runs.size, kept == runs[runs.size - kept.size..]
+  require every row in i - runs.size..i - kept.size {
+    table.right[j] - table.left[row] > table.late
+  }
+
+  require kept.is_empty() or table.right[j] - table.left[i - kept.size] <= table.late
+  claim are_open(table, kept[..max(kept.size - 1, 0)], i, j + 1)
+  claim if kept.last() is some(run) {
+    table.best(i, j + 1) == max(table.best(i, j), run_worth(table, run, i, j + 1))
+  } else {
+    table.best(i, j + 1) == table.best(i, j)
+  }
+
+  first = i - kept.size
+  more_items_never_hurt(table, i, j, i, j + 1)
+  prove every row in 0..first + 1 { not table.needs_right(row, j + 1) } by {
+    if row > 0 { a_dropped_run_is_not_missed(table, row - 1, j) }
+  }
+
+  prove every at in 0..kept.size - 1 { is_open(table, kept[at], first + at + 1, j + 1) } by {
+    prove is_open(table, runs[runs.size - kept.size + at], first + at, j)
+    a_run_grows(table, kept[at], first + at, j)
+  }
+
+  if kept.last() is some(run) {
+    prove is_open(table, runs[runs.size - 1], i - 1, j)
+    a_run_grows(table, run, i - 1, j)
+  }
+}
+
+// Taking a left item opens a run for it, with the best score so far.
+proof fn a_run_opens(table: Table, runs: [Score], run: Score, i: Int, j: Int) {
+  require are_open(table, runs, i, j), i < table.left.size
+  require run_worth(table, run, i, j) == table.best(i, j)
+  claim are_open(table, runs + [run], i + 1, j)
+}
+
+// Whether the first i left items and the first j right ones are a prefix of the merged list.
+spec fn is_on_path(table: Table, i: Int, j: Int) -> Bool {
+  0 <= i <= table.left.size
+    and 0 <= j <= table.right.size
+    and (i == 0 or j == table.right.size or table.left[i - 1] <= table.right[j])
+    and (j == 0 or i == table.left.size or table.right[j - 1] < table.left[i])
+}
+
+// Whether the best for two prefixes is lost without the item that's last in the merged list.
+spec fn needs_latest(table: Table, i: Int, j: Int) -> Bool {
+  require 0 < i <= table.left.size, 0 < j <= table.right.size
+
+  if table.left[i - 1] <= table.right[j - 1] {
+    table.needs_right(i, j)
+  } else {
+    table.needs_left(i, j)
+  }
+}
+
+spec fn are_gains(table: Table, gains: [Bool]) -> Bool {
+  every i in 1..table.left.size + 1 {
+    every j in 1..table.right.size + 1 {
+      if i + j <= gains.size and is_on_path(table, i, j) {
+        gains[i + j - 1] == needs_latest(table, i, j)
+      }
+    }
+  }
+}
+
+// The merged list has only one prefix of each size.
+proof fn a_gain_is_added(table: Table, gains: [Bool], gain: Bool, i: Int, j: Int) {
+  require table.is_valid(),
+    are_gains(table, gains),
+    is_on_path(table, i, j),
+    gains.size + 1 == i + j
+  require i == 0 or j == 0 or gain == needs_latest(table, i, j)
+  claim are_gains(table, gains + [gain])
+}

@@ -8,9 +8,10 @@
 // A forward pass makes those choices, and a backward pass reads off the pairs.
 part sweep_proof
 
-import ./rules { is_ascending }
+import ./rules { is_allowed, is_allowed_pair, is_ascending }
 import ./table {
-  Table, flipping_keeps_best, more_items_never_hurt, needed_right_is_paired, table_for, worth,
+  Table, flipping_keeps_best, more_items_never_hurt, needed_left_is_paired, needed_right_is_paired,
+  worth_of, table_for, worth,
 }
 import ./terms { Distance, Pair, Tolerance }
 
@@ -147,10 +148,24 @@ fn is_merged_prefix(left: [Int], right: [Int], i: Size, j: Size) -> Bool {
 // Returns the pairs of a best pairing, in order.
 pub fn best_pairs(left: [Int], right: [Int], tolerance: Tolerance) -> List<Pair> {
   proved require is_ascending(left) and is_ascending(right)
+  spec table = table_for(left, right, tolerance)
+  claim is_allowed(left, right, tolerance, result)
+  claim worth_of(result) == table.best(left.size, right.size)
 
   gains = find_gains(left, right, tolerance)
   var pairs = List<Pair>(), i = left.size, j = right.size
   while i > 0 and j > 0 {
+    invariant i <= left.size and j <= right.size
+    invariant i == 0 or j == 0 or is_on_path(table, i, j) or needs_latest(table, i, j)
+    invariant table.best(i, j) + worth_of(pairs) == table.best(left.size, right.size)
+    invariant every pair in pairs {
+      is_allowed_pair(left, right, tolerance, pair) and pair.left >= i and pair.right >= j
+    }
+
+    invariant is_in_reverse_order(pairs)
+
+    proof a_step_back(table, i, j)
+
     // A run is finished once the items that remain are a prefix of the merged list again.
     is_inside_run = not is_merged_prefix(left, right, i, j)
     if is_inside_run or gains[i + j - 1] {

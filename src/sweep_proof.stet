@@ -149,3 +149,33 @@ proof fn a_gain_is_added(table: Table, gains: [Bool], gain: Bool, i: Int, j: Int
   require i == 0 or j == 0 or gain == needs_latest(table, i, j)
   claim are_gains(table, gains + [gain])
 }
+
+spec fn is_in_reverse_order(pairs: [Pair]) -> Bool {
+  every j in 0..pairs.size {
+    every i in 0..j {
+      pairs[i].left > pairs[j].left and pairs[i].right > pairs[j].right
+    }
+  }
+}
+
+// The backward pass loses nothing, and only leaves the merged list's prefixes for items it needs.
+proof fn a_step_back(table: Table, i: Int, j: Int) {
+  require table.is_valid(), 0 < i <= table.left.size, 0 < j <= table.right.size
+
+  spec offset = table.right[j - 1] - table.left[i - 1]
+  claim if needs_latest(table, i, j) {
+    -table.early <= offset <= table.late
+      and table.best(i, j) == table.best(i - 1, j - 1) + worth(1, max(offset, -offset))
+      and (i == 1 or j == 1 or is_on_path(table, i - 1, j - 1) or needs_latest(table, i - 1, j - 1))
+  } else {
+    table.best(i, j) == if offset >= 0 { table.best(i, j - 1) } else { table.best(i - 1, j) }
+  }
+
+  if needs_latest(table, i, j) {
+    if offset >= 0 {
+      needed_right_is_paired(table, i, j)
+    } else {
+      needed_left_is_paired(table, i, j)
+    }
+  }
+}

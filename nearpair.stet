@@ -4,8 +4,9 @@
 pub module
 
 import ./src/parts
-import ./src/rules { is_ascending }
+import ./src/rules { is_allowed, is_ascending, is_median, is_the_rest, is_unbeaten }
 import ./src/summary
+import ./src/table
 import ./src/terms
 import ./src/ties
 
@@ -45,16 +46,48 @@ pub fn pair_by<Left: Any, Right: Any>(
   right_key: fn(Right) -> Int,
   tolerance: Tolerance,
 ) -> Pairing fails OutOfOrder {
+  // The answer is that of `pair_keys` for the items' keys, so its claims hold here too.
+  spec left_keys = left.map(left_key)
+  spec right_keys = right.map(right_key)
+  claim succeeds == (is_ascending(left_keys) and is_ascending(right_keys))
+  claim if succeeds { result == pair_keys(left_keys, right_keys, tolerance) }
+
   pair_keys(left.map(left_key), right.map(right_key), tolerance)
 }
 
 // The same as `pair_by`, for lists that are their own keys.
 pub fn pair_keys(left: [Int], right: [Int], tolerance: Tolerance) -> Pairing fails OutOfOrder {
+  // Lists are refused only if they're out of order.
+  claim succeeds == (is_ascending(left) and is_ascending(right))
+
+  // No item is used twice, no pair exceeds the tolerance, and pairs never cross.
+  claim if succeeds { is_allowed(left, right, tolerance, result.pairs) }
+
+  // No other such pairing has more pairs, or as many with less total distance.
+  claim if succeeds { is_unbeaten(left, right, tolerance, result.pairs) }
+
+  // Each item is either in a pair or listed as unmatched, and never both.
+  claim if succeeds {
+    is_the_rest(left.size, result.pairs.map(pair => pair.left), result.unmatched_left)
+      and is_the_rest(right.size, result.pairs.map(pair => pair.right), result.unmatched_right)
+  }
+
+  // There's a median whenever there are pairs, and it's that of their offsets.
+  claim if succeeds {
+    if result.median_offset is some(median) {
+      is_median(result.pairs.map(pair => pair.offset), median)
+    } else {
+      result.pairs.is_empty()
+    }
+  }
+
   check_order(left, :left)
   check_order(right, :right)
 
   var pairs = parts.best_pairs(left, right, tolerance)
   ties.prefer_earliest(left, right, edit pairs)
+  proof table.best_is_unbeaten(left, right, tolerance, pairs)
+
   Pairing {
     unmatched_left: summary.unused_positions(left.size, pairs.map(pair => pair.left)),
     unmatched_right: summary.unused_positions(right.size, pairs.map(pair => pair.right)),

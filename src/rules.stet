@@ -7,6 +7,12 @@ pub spec fn is_ascending(keys: [Int]) -> Bool {
   }
 }
 
+pub spec fn is_strictly_ascending(positions: [Size]) -> Bool {
+  every j in 0..positions.size {
+    every i in 0..j { positions[i] < positions[j] }
+  }
+}
+
 // Each pair is of two real items, has their offset, and is within the tolerance. No two pairs share
 // an item or cross.
 pub spec fn is_allowed(left: [Int], right: [Int], tolerance: Tolerance, pairs: [Pair]) -> Bool {
@@ -39,6 +45,13 @@ pub spec fn is_unbeaten(left: [Int], right: [Int], tolerance: Tolerance, pairs: 
       rival.size < pairs.size
         or (rival.size == pairs.size and total_distance(rival) >= total_distance(pairs))
     }
+  }
+}
+
+// `unused` has each position below `size` that isn't in `used`, once and in order, and no others.
+pub spec fn is_the_rest(size: Int, used: [Size], unused: [Size]) -> Bool {
+  is_strictly_ascending(unused) and every position: Size {
+    unused.has(position) == (position < size and not used.has(position))
   }
 }
 

@@ -1,10 +1,20 @@
 // Works out what a pairing reports besides its pairs.
-import ./rules { is_median }
+import ./rules { is_median, is_strictly_ascending, is_the_rest }
 
 // The positions below `size` that aren't in `used`, which is strictly increasing.
 pub fn unused_positions(size: Size, used: [Size]) -> List<Size> {
+  proved require is_strictly_ascending(used)
+  claim is_the_rest(size, used, result)
+
   var unused = List<Size>(), next: Size = 0
   for position in 0..size {
+    invariant next <= used.size and (next == used.size or position <= used[next])
+    invariant every at in 0..next { used[at] < position }
+    invariant is_strictly_ascending(unused) and every earlier in unused { earlier < position }
+    invariant every other: Size {
+      unused.has(other) == (other < position and not used.has(other))
+    }
+
     if next < used.size and used[next] == position { next += 1 } else { unused.push(position) }
   }
 

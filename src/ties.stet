@@ -3,12 +3,27 @@
 // The sweep already leaves out a later item whenever an earlier one does as well. But of several
 // equal keys, it uses those that are next to their partners in the merged list, which may be the
 // last ones.
+import ./rules { is_in_order, total_distance }
 import ./terms { Pair }
 
 // Moves each pair to the first unused items that have its keys.
 pub fn prefer_earliest(left: [Int], right: [Int], edit pairs: [Pair]) {
+  spec found = old pairs
+  proved require is_in_order(pairs)
+  proved require every pair in pairs { pair.left < left.size and pair.right < right.size }
+  claim pairs.size == found.size and is_in_order(pairs)
+  claim every at, pair in pairs { is_stand_in(left, right, pair, found[at]) }
+  claim total_distance(pairs) == total_distance(found)
+
   var next_left: Size = 0, next_right: Size = 0
-  for edit pair in pairs {
+  for done, edit pair in pairs {
+    invariant pairs.size == found.size and pairs[done..] == found[done..]
+    invariant is_in_order(pairs[..done]) and total_distance(pairs) == total_distance(found)
+    invariant every at in 0..done { is_stand_in(left, right, pairs[at], found[at]) }
+    invariant every at in 0..done { pairs[at].left < next_left and pairs[at].right < next_right }
+    invariant done == found.size
+      or (next_left <= found[done].left and next_right <= found[done].right)
+
     pair.left = first_alike(left, next_left, pair.left)
     pair.right = first_alike(right, next_right, pair.right)
     next_left = pair.left + 1
@@ -19,7 +34,18 @@ pub fn prefer_earliest(left: [Int], right: [Int], edit pairs: [Pair]) {
 // The first position, at or after `from`, that has the same key as `position`. Searching forward
 // passes each item once in all, where searching back could pass the same ones for every pair.
 fn first_alike(keys: [Int], from: Size, position: Size) -> Size {
+  proved require from <= position < keys.size
+  claim from <= result <= position and keys[result] == keys[position]
+
   var at = from
   while keys[at] != keys[position] { at += 1 }
   at
+}
+
+spec fn is_stand_in(left: [Int], right: [Int], pair: Pair, original: Pair) -> Bool {
+  pair.left <= original.left < left.size
+    and pair.right <= original.right < right.size
+    and left[pair.left] == left[original.left]
+    and right[pair.right] == right[original.right]
+    and pair.offset == original.offset
 }

@@ -57,8 +57,10 @@ pub fn pair_by<Left: Any, Right: Any>(
 
 // The same as `pair_by`, for lists that are their own keys.
 pub fn pair_keys(left: [Int], right: [Int], tolerance: Tolerance) -> Pairing fails OutOfOrder {
-  // Lists are refused only if they're out of order.
+  // Lists are refused if they're out of order, and all others get an answer.
   claim succeeds == (is_ascending(left) and is_ascending(right))
+  claim never panics
+  claim terminates
 
   // No item is used twice, no pair exceeds the tolerance, and pairs never cross.
   claim if succeeds { is_allowed(left, right, tolerance, result.pairs) }

@@ -63,6 +63,7 @@ fn next_gap(
   loop {
     invariant left_start <= i <= left.size and right_start <= j <= right.size
     invariant i < left.size or j < right.size
+    decreases left.size - i + right.size - j
 
     if sweep.is_left_next(left, right, i, j) { i += 1 } else { j += 1 }
     if is_gap(left, right, tolerance, i, j) { return (i, j) }

@@ -61,10 +61,12 @@ fn take_item(edit own: Lane, edit other: Lane, edit best: Score) -> Bool {
   proved require own.is_tracking(other) and other.is_tracking(own)
   proved require other.taken == 0 or other.keys[other.taken - 1] <= own.keys[own.taken]
   proved require best.worth() == table_of(other, own).best(other.taken, own.taken)
+  proved require is_bounded(best.pairs, best.distance, own.taken + other.taken)
   claim table_of(other, own) == table
   claim own.taken == old own.taken + 1 and other.taken == old other.taken
   claim own.is_tracking(other) and other.is_tracking(own)
   claim best.worth() == table.best(other.taken, own.taken)
+  claim is_bounded(best.pairs, best.distance, own.taken + other.taken)
   claim result == table.needs_right(other.taken, own.taken)
 
   key = own.keys[own.taken]
@@ -116,6 +118,7 @@ fn find_gains(left: [Int], right: [Int], tolerance: Tolerance) -> List<Bool> {
     invariant lefts.is_tracking(rights) and rights.is_tracking(lefts)
     invariant is_on_path(table, lefts.taken, rights.taken)
     invariant best.worth() == table.best(lefts.taken, rights.taken)
+    invariant is_bounded(best.pairs, best.distance, lefts.taken + rights.taken)
     invariant gains.size == lefts.taken + rights.taken and are_gains(table, gains)
 
     spec (i, j) = (lefts.taken, rights.taken)

@@ -16,6 +16,7 @@ spec fn Lane.is_tracking(self, other: Lane) -> Bool {
   @taken <= @keys.size
     and other.taken <= other.keys.size
     and @key_sum == @keys[..@taken].sum()
+    and -@taken * (1 << 63) <= @key_sum <= @taken * (1 << 63)
     and are_open(table_of(self, other), @open_runs.items(), @taken, other.taken)
 }
 
@@ -31,7 +32,8 @@ spec fn are_open(table: Table, runs: [Score], i: Int, j: Int) -> Bool {
 spec fn is_open(table: Table, run: Score, row: Int, j: Int) -> Bool {
   require 0 <= row < table.left.size, 0 <= j <= table.right.size
 
-  run_worth(table, run, row, j) <= table.best(row, j)
+  is_run_bounded(table, run, row, j)
+    and run_worth(table, run, row, j) <= table.best(row, j)
     and if matters(table, row, j) { run_worth(table, run, row, j) == table.best(row, j) }
 }
 
@@ -48,9 +50,25 @@ spec fn run_worth(table: Table, run: Score, row: Int, j: Int) -> Int {
   worth(run.pairs + j, run.distance + table.right[..j].sum() - table.left[..row].sum())
 }
 
+// A score for this many items is far from overflowing.
+spec fn is_bounded(pairs: Int, distance: Int, items: Int) -> Bool {
+  0 <= pairs <= items and 0 <= distance <= items * (1 << 63)
+}
+
+spec fn is_run_bounded(table: Table, run: Score, row: Int, j: Int) -> Bool {
+  require 0 <= row <= table.left.size, 0 <= j <= table.right.size
+
+  is_bounded(
+    run.pairs + j,
+    run.distance + table.right[..j].sum() - table.left[..row].sum(),
+    row + j,
+  )
+}
+
 proof fn a_run_grows(table: Table, run: Score, row: Int, j: Int) {
   require table.is_valid(), 0 <= row < table.left.size, 0 <= j < table.right.size
   require 0 <= table.right[j] - table.left[row] <= table.late, is_open(table, run, row, j)
+  claim is_run_bounded(table, run, row + 1, j + 1)
   claim run_worth(table, run, row + 1, j + 1) <= table.best(row + 1, j + 1)
   claim if table.needs_right(row + 1, j + 1) {
     run_worth(table, run, row + 1, j + 1) == table.best(row + 1, j + 1)
@@ -83,6 +101,7 @@ proof fn runs_advance(table: Table, runs: [Score], kept: [Score], i: Int, j: Int
   claim are_open(table, kept[..max(kept.size - 1, 0)], i, j + 1)
   claim if kept.last() is some(run) {
     table.best(i, j + 1) == max(table.best(i, j), run_worth(table, run, i, j + 1))
+      and is_run_bounded(table, run, i, j + 1)
   } else {
     table.best(i, j + 1) == table.best(i, j)
   }
@@ -107,7 +126,7 @@ proof fn runs_advance(table: Table, runs: [Score], kept: [Score], i: Int, j: Int
 // Taking a left item opens a run for it, with the best score so far.
 proof fn a_run_opens(table: Table, runs: [Score], run: Score, i: Int, j: Int) {
   require are_open(table, runs, i, j), i < table.left.size
-  require run_worth(table, run, i, j) == table.best(i, j)
+  require run_worth(table, run, i, j) == table.best(i, j), is_run_bounded(table, run, i, j)
   claim are_open(table, runs + [run], i + 1, j)
 }
 

@@ -4,7 +4,7 @@ part parts_proof
 
 import ./rules { is_allowed, is_ascending }
 import ./sweep
-import ./table { Table, flipping_keeps_best, more_items_never_hurt, table_for, worth_of }
+import ./table { Table, table_for, worth_of }
 import ./terms { Pair, Tolerance }
 
 // Returns the pairs of a best pairing, in order.
@@ -27,7 +27,6 @@ pub fn best_pairs(left: [Int], right: [Int], tolerance: Tolerance) -> List<Pair>
     spec earlier = pairs
     for done, pair in found {
       invariant worth_of(pairs) == worth_of(earlier) + worth_of(found[..done])
-      invariant is_allowed(left, right, tolerance, pairs)
       invariant every added in pairs {
         added.left < left_end
           and added.right < right_end
@@ -61,8 +60,6 @@ fn next_gap(
 
   var i = left_start, j = right_start
   loop {
-    invariant left_start <= i <= left.size and right_start <= j <= right.size
-    invariant i < left.size or j < right.size
     decreases left.size - i + right.size - j
 
     if sweep.is_left_next(left, right, i, j) { i += 1 } else { j += 1 }

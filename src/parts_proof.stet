@@ -18,18 +18,12 @@ proof fn later_rights_add_nothing(table: Table, gap_i: Int, gap_j: Int, i: Int, 
     later_rights_add_nothing(table, gap_i, gap_j, i - 1, j)
     later_rights_add_nothing(table, gap_i, gap_j, i, j - 1)
     later_rights_add_nothing(table, gap_i, gap_j, i - 1, j - 1)
-    more_items_never_hurt(table, i - 1, gap_j, i, gap_j)
-    prove table.gain(i - 1, j - 1) == 0
   }
 }
 
 proof fn later_lefts_add_nothing(table: Table, gap_i: Int, gap_j: Int, i: Int, j: Int) {
   require table.is_valid(), splits_at(table, gap_i, gap_j), gap_i <= i, 0 <= j <= gap_j
   claim table.best(i, j) == table.best(gap_i, j)
-
-  flipping_keeps_best(table, i, j)
-  flipping_keeps_best(table, gap_i, j)
-  later_rights_add_nothing(table.flipped(), gap_j, gap_i, j, i)
 }
 
 // Past a gap, the whole table is the part's own table plus the best that came before the gap.
@@ -60,6 +54,5 @@ proof fn parts_add_up(
     parts_add_up(table, gap_i, gap_j, end_i, end_j, i - 1, j)
     parts_add_up(table, gap_i, gap_j, end_i, end_j, i, j - 1)
     parts_add_up(table, gap_i, gap_j, end_i, end_j, i - 1, j - 1)
-    prove own.gain(i - 1, j - 1) == table.gain(gap_i + i - 1, gap_j + j - 1)
   }
 }

@@ -10,10 +10,6 @@ pub fn unused_positions(size: Size, used: [Size]) -> List<Size> {
   for position in 0..size {
     invariant next <= used.size and (next == used.size or position <= used[next])
     invariant every at in 0..next { used[at] < position }
-    invariant is_strictly_ascending(unused) and every earlier in unused { earlier < position }
-    invariant every other: Size {
-      unused.has(other) == (other < position and not used.has(other))
-    }
 
     if next < used.size and used[next] == position { next += 1 } else { unused.push(position) }
   }

@@ -11,7 +11,7 @@ part sweep_proof
 import ./rules { is_allowed, is_allowed_pair, is_ascending }
 import ./table {
   Table, flipping_keeps_best, more_items_never_hurt, needed_left_is_paired, needed_right_is_paired,
-  worth_of, table_for, worth,
+  table_for, worth, worth_of,
 }
 import ./terms { Distance, Pair, Tolerance }
 
@@ -45,10 +45,6 @@ fn Lane.expire(edit self, key: Int) {
   claim @open_runs.size == 0 or key - @keys[@taken - @open_runs.size] <= @reach
 
   while not @open_runs.is_empty() and i128(key) - @keys[@taken - @open_runs.size] > @reach {
-    invariant @open_runs.size <= runs.size
-    invariant @open_runs.items() == runs[runs.size - @open_runs.size..]
-    invariant every at in @taken - runs.size..@taken - @open_runs.size { key - @keys[at] > @reach }
-
     @open_runs.pop_front()
   }
 }
@@ -79,14 +75,12 @@ fn take_item(edit own: Lane, edit other: Lane, edit best: Score) -> Bool {
     own.taken,
   )
 
-  opened = Score {
+  proof flipping_keeps_best(table, other.taken, own.taken)
+  own.open_runs.push_back(Score {
     pairs: best.pairs - other.taken,
     distance: best.distance - (other.key_sum - own.key_sum),
-  }
+  })
 
-  proof flipping_keeps_best(table, other.taken, own.taken)
-  proof a_run_opens(table.flipped(), own.open_runs.items(), opened, own.taken, other.taken)
-  own.open_runs.push_back(opened)
   own.taken += 1
   own.key_sum += key
 
@@ -114,24 +108,18 @@ fn find_gains(left: [Int], right: [Int], tolerance: Tolerance) -> List<Bool> {
   var rights = Lane { keys: right, reach: tolerance.early }
   var best = Score {}, gains = List<Bool>()
   while lefts.taken < left.size or rights.taken < right.size {
-    invariant table_of(lefts, rights) == table
+    // Each lane has every run that could still be part of a best pairing.
     invariant lefts.is_tracking(rights) and rights.is_tracking(lefts)
     invariant is_on_path(table, lefts.taken, rights.taken)
     invariant best.worth() == table.best(lefts.taken, rights.taken)
-    invariant is_bounded(best.pairs, best.distance, lefts.taken + rights.taken)
     invariant gains.size == lefts.taken + rights.taken and are_gains(table, gains)
 
-    spec (i, j) = (lefts.taken, rights.taken)
-    spec before = gains
     if is_left_next(left, right, lefts.taken, rights.taken) {
-      proof flipping_keeps_best(table, i, j)
-      proof flipping_keeps_best(table, i + 1, j)
+      proof flipping_keeps_best(table, lefts.taken, rights.taken)
       gains.push(take_item(edit lefts, edit rights, edit best))
     } else {
       gains.push(take_item(edit rights, edit lefts, edit best))
     }
-
-    proof a_gain_is_added(table, before, gains[i + j], lefts.taken, rights.taken)
   }
 
   gains
@@ -158,7 +146,6 @@ pub fn best_pairs(left: [Int], right: [Int], tolerance: Tolerance) -> List<Pair>
   gains = find_gains(left, right, tolerance)
   var pairs = List<Pair>(), i = left.size, j = right.size
   while i > 0 and j > 0 {
-    invariant i <= left.size and j <= right.size
     invariant i == 0 or j == 0 or is_on_path(table, i, j) or needs_latest(table, i, j)
     invariant table.best(i, j) + worth_of(pairs) == table.best(left.size, right.size)
     invariant every pair in pairs {

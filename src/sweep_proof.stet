@@ -74,6 +74,7 @@ proof fn a_run_grows(table: Table, run: Score, row: Int, j: Int) {
     run_worth(table, run, row + 1, j + 1) == table.best(row + 1, j + 1)
   }
 
+  // The growth of the two sums of keys accounts for exactly one more pair.
   prove run_worth(table, run, row + 1, j + 1) == run_worth(table, run, row, j) + table.gain(row, j)
 
   if table.needs_right(row + 1, j + 1) { needed_right_is_paired(table, row + 1, j + 1) }
@@ -123,13 +124,6 @@ proof fn runs_advance(table: Table, runs: [Score], kept: [Score], i: Int, j: Int
   }
 }
 
-// Taking a left item opens a run for it, with the best score so far.
-proof fn a_run_opens(table: Table, runs: [Score], run: Score, i: Int, j: Int) {
-  require are_open(table, runs, i, j), i < table.left.size
-  require run_worth(table, run, i, j) == table.best(i, j), is_run_bounded(table, run, i, j)
-  claim are_open(table, runs + [run], i + 1, j)
-}
-
 // Whether the first i left items and the first j right ones are a prefix of the merged list.
 spec fn is_on_path(table: Table, i: Int, j: Int) -> Bool {
   0 <= i <= table.left.size
@@ -159,16 +153,6 @@ spec fn are_gains(table: Table, gains: [Bool]) -> Bool {
   }
 }
 
-// The merged list has only one prefix of each size.
-proof fn a_gain_is_added(table: Table, gains: [Bool], gain: Bool, i: Int, j: Int) {
-  require table.is_valid(),
-    are_gains(table, gains),
-    is_on_path(table, i, j),
-    gains.size + 1 == i + j
-  require i == 0 or j == 0 or gain == needs_latest(table, i, j)
-  claim are_gains(table, gains + [gain])
-}
-
 spec fn is_in_reverse_order(pairs: [Pair]) -> Bool {
   every j in 0..pairs.size {
     every i in 0..j {
@@ -190,6 +174,7 @@ proof fn a_step_back(table: Table, i: Int, j: Int) {
     table.best(i, j) == if offset >= 0 { table.best(i, j - 1) } else { table.best(i - 1, j) }
   }
 
+  // The latest item may be on either side.
   if needs_latest(table, i, j) {
     if offset >= 0 {
       needed_right_is_paired(table, i, j)

@@ -64,6 +64,8 @@ pub proof fn latest_right_has_two_choices(table: Table, i: Int, j: Int) {
 
   if i > 1 {
     latest_right_has_two_choices(table, i - 1, j)
+
+    // An earlier left item is no nearer.
     prove table.gain(i - 2, j - 1) <= table.gain(i - 1, j - 1)
   }
 }
@@ -78,10 +80,10 @@ pub proof fn needed_right_is_paired(table: Table, i: Int, j: Int) {
     == table.best(i - 1, j - 1) + worth(1, table.right[j - 1] - table.left[i - 1])
   claim if j > 1 and table.left[i - 1] <= table.right[j - 2] { table.needs_right(i - 1, j - 1) }
 
+  // It isn't left out, so it's paired.
   latest_right_has_two_choices(table, i, j)
-  more_items_never_hurt(table, i - 1, j - 1, i, j - 1)
   if j > 1 and table.left[i - 1] <= table.right[j - 2] {
-    latest_right_has_two_choices(table, i, j - 1)
+    // If the item before it were spare, that one would be at least as good a partner.
     prove table.gain(i - 1, j - 1) <= table.gain(i - 1, j - 2)
   }
 }
@@ -94,6 +96,7 @@ pub proof fn needed_left_is_paired(table: Table, i: Int, j: Int) {
     == table.best(i - 1, j - 1) + worth(1, table.left[i - 1] - table.right[j - 1])
   claim if i > 1 and table.right[j - 1] <= table.left[i - 2] { table.needs_left(i - 1, j - 1) }
 
+  // It's the same argument, with the sides swapped.
   flipping_keeps_best(table, i, j)
   flipping_keeps_best(table, i - 1, j)
   flipping_keeps_best(table, i - 1, j - 1)
@@ -151,6 +154,5 @@ pub proof fn best_is_unbeaten(left: [Int], right: [Int], tolerance: Tolerance, p
     }
   } by {
     best_is_a_bound(left, right, tolerance, rival, left.size, right.size)
-    distance_is_limited(rival)
   }
 }

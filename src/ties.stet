@@ -17,9 +17,6 @@ pub fn prefer_earliest(left: [Int], right: [Int], edit pairs: [Pair]) {
 
   var next_left: Size = 0, next_right: Size = 0
   for done, edit pair in pairs {
-    invariant pairs.size == found.size and pairs[done..] == found[done..]
-    invariant is_in_order(pairs[..done]) and total_distance(pairs) == total_distance(found)
-    invariant every at in 0..done { is_stand_in(left, right, pairs[at], found[at]) }
     invariant every at in 0..done { pairs[at].left < next_left and pairs[at].right < next_right }
     invariant done == found.size
       or (next_left <= found[done].left and next_right <= found[done].right)

@@ -17,3 +17,7 @@
 5. The offsets and their median are those of the pairs that I was given.
 6. Ties are settled the same way every time.
 7. Lists that are in order always get an answer, however large their keys or the tolerance.
+
+## Other rules
+- If both lists are out of order, the failure names the left one. It names the first key that falls.
+- `pair_by` asks for each item's key once, before it checks the order.

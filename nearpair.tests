@@ -90,3 +90,18 @@ test "the order that counts is that of the keys" {
     position: 1,
   }
 }
+
+test "each item's key is asked for once" {
+  var asked = List<Int>()
+  _ = pair_by(
+    [1, 2, 3],
+    [2],
+    n => {
+      asked.push(n)
+      n
+    },
+    n => n,
+    Tolerance.either_way(5),
+  )
+  expect asked == [1, 2, 3]
+}

@@ -4,7 +4,7 @@
 pub module
 
 import ./src/parts
-import ./src/rules { is_allowed, is_ascending, is_median, is_the_rest, is_unbeaten }
+import ./src/rules { is_allowed, is_ascending, is_first_fall, is_median, is_the_rest, is_unbeaten }
 import ./src/summary
 import ./src/table
 import ./src/terms
@@ -62,6 +62,14 @@ pub fn pair_keys(left: [Int], right: [Int], tolerance: Tolerance) -> Pairing fai
   claim never panics
   claim terminates
 
+  // A refusal names the first key that falls, in the left list if both are out of order.
+  claim if fails OutOfOrder { side, position } {
+    match side {
+      :left => is_first_fall(left, position)
+      :right => is_ascending(left) and is_first_fall(right, position)
+    }
+  }
+
   // No item is used twice, no pair exceeds the tolerance, and pairs never cross.
   claim if succeeds { is_allowed(left, right, tolerance, result.pairs) }
 
@@ -100,6 +108,9 @@ pub fn pair_keys(left: [Int], right: [Int], tolerance: Tolerance) -> Pairing fai
 
 fn check_order(keys: [Int], side: Side) fails OutOfOrder {
   claim succeeds == is_ascending(keys)
+  claim if fails problem {
+    problem.side == side and is_first_fall(keys, problem.position)
+  }
 
   for position in 1..keys.size {
     if keys[position] < keys[position - 1] { fail OutOfOrder { side, position } }

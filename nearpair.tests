@@ -49,6 +49,16 @@ test "a list that's out of order is refused, at the first key that falls" {
   exact = Tolerance.either_way(0)
   expect pair_keys([1, 3, 2, 0], [2, 1], exact) fails OutOfOrder { side: :left, position: 2 }
   expect pair_keys([], [2, 2, 1], exact) fails OutOfOrder { side: :right, position: 2 }
+  expect pair_keys([1, 2, 3, 2], [2, 1], exact) fails OutOfOrder { side: :left, position: 3 }
+  expect pair_keys([Int.max_value(), Int.min_value()], [], exact) fails OutOfOrder {
+    side: :left,
+    position: 1,
+  }
+}
+
+test "a refusal's message names its side and position" {
+  expect "{OutOfOrder { side: :left, position: 7 }}"
+    == "the left list is out of order: item 7 has a smaller key than the one before"
   expect "{OutOfOrder { side: :right, position: 2 }}"
     == "the right list is out of order: item 2 has a smaller key than the one before"
 }

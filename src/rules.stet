@@ -7,6 +7,13 @@ pub spec fn is_ascending(keys: [Int]) -> Bool {
   }
 }
 
+// The key at `position` is the first that's smaller than the one before it.
+pub spec fn is_first_fall(keys: [Int], position: Int) -> Bool {
+  0 < position < keys.size
+    and keys[position] < keys[position - 1]
+    and every at in 1..position { keys[at - 1] <= keys[at] }
+}
+
 pub spec fn is_strictly_ascending(positions: [Size]) -> Bool {
   every j in 0..positions.size {
     every i in 0..j { positions[i] < positions[j] }

@@ -11,9 +11,10 @@ fn allowed_distance(left_key: Int, right_key: Int, tolerance: Tolerance) -> i128
 }
 
 // The textbook table, which has the best merit for every two prefixes.
-fn best_merit(left: [Int], right: [Int], tolerance: Tolerance) -> Merit {
-  var above = List<Merit>.filled(right.size + 1, (0, 0))
-  for left_key in left {
+fn best_merits(left: [Int], right: [Int], tolerance: Tolerance) -> List<List<Merit>> {
+  var rows: List<List<Merit>> = [List<Merit>.filled(right.size + 1, (0, 0))]
+  for i, left_key in left {
+    above = rows[i]
     var row: List<Merit> = [(0, 0)]
     for j, right_key in right {
       var best = max(row[j], above[j + 1])
@@ -24,10 +25,28 @@ fn best_merit(left: [Int], right: [Int], tolerance: Tolerance) -> Merit {
       row.push(best)
     }
 
-    above = row
+    rows.push(row)
   }
 
-  above[right.size]
+  rows
+}
+
+// Two items are partners in some best pairing if their pair, the best before it and the best after
+// it add up to the best of all. The pair that has the same place in `pairs` mustn't be later.
+fn check_earliest(left: [Int], right: [Int], tolerance: Tolerance, pairs: [Pair]) {
+  of_prefixes = best_merits(left, right, tolerance)
+  of_suffixes = best_merits(left.reversed(), right.reversed(), tolerance)
+  for i, left_key in left {
+    for j, right_key in right {
+      distance = allowed_distance(left_key, right_key, tolerance) else continue
+      before = of_prefixes[i][j]
+      after = of_suffixes[left.size - 1 - i][right.size - 1 - j]
+      with_pair = (before.0 + 1 + after.0, before.1 - distance + after.1)
+      if with_pair == of_prefixes[left.size][right.size] {
+        expect pairs[before.0].left <= i and pairs[before.0].right <= j
+      }
+    }
+  }
 }
 
 fn check_summary(left: [Int], right: [Int], pairing: Pairing) {
@@ -56,10 +75,15 @@ fn check_against_table(left: [Int], right: [Int], tolerance: Tolerance) {
     total += pair.offset.abs()
   }
 
-  expect (Int(pairs.size), -total) == best_merit(left, right, tolerance)
+  expect (Int(pairs.size), -total) == best_merits(left, right, tolerance)[left.size][right.size]
+  check_earliest(left, right, tolerance, pairs)
 }
 
-test "any keys get a best pairing" (left: List<Int>, right: List<Int>, tolerance: Tolerance) {
+test "any keys get the earliest best pairing" (
+  left: List<Int>,
+  right: List<Int>,
+  tolerance: Tolerance,
+) {
   check_against_table(left.sorted(), right.sorted(), tolerance)
 }
 
@@ -67,12 +91,30 @@ fn random_keys(edit rng: random.Rng, span: Int) -> List<Int> {
   List.filled_by(rng.below(60), _ => Int(rng.below(span))).sorted()
 }
 
-test "crowded lists get a best pairing" (seed: u64) {
+test "crowded lists get the earliest best pairing" (seed: u64) {
   var rng = random.new(seed)
   span = 1 + rng.below(300)
   left = random_keys(edit rng, span)
   right = random_keys(edit rng, span)
   check_against_table(left, right, Tolerance { early: rng.below(40), late: rng.below(40) })
+}
+
+// Most keys are two apart, so many are midway between two partners. Some repeat, and a few follow a
+// gap.
+fn keys_with_ties(edit rng: random.Rng) -> List<Int> {
+  steps = [0, 0, 1, 2, 2, 2, 2, 2, 2, 2, 2, 2, 4, 4, 4, 12]
+  var key = Int(rng.below(2))
+  List.filled_by(100 + rng.below(100), _ => {
+    key += steps[rng.below(steps.size)]
+    key
+  })
+}
+
+test "long lists that are full of ties get the earliest best pairing" (seed: u64) {
+  var rng = random.new(seed)
+  left = keys_with_ties(edit rng)
+  right = keys_with_ties(edit rng)
+  check_against_table(left, right, Tolerance { early: rng.below(12), late: rng.below(12) })
 }
 
 // Every pairing that the rules allow.

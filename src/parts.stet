@@ -4,7 +4,7 @@ part parts_proof
 
 import ./rules { is_allowed, is_ascending }
 import ./sweep
-import ./table { Table, table_for, worth_of }
+import ./table { Table, is_needed, needs_latest, table_for, worth_of }
 import ./terms { Pair, Tolerance }
 
 // Returns the pairs of a best pairing, in order.
@@ -13,12 +13,14 @@ pub fn best_pairs(left: [Int], right: [Int], tolerance: Tolerance) -> List<Pair>
   spec table = table_for(left, right, tolerance)
   claim is_allowed(left, right, tolerance, result)
   claim worth_of(result) == table.best(left.size, right.size)
+  claim every pair in result { is_needed(table, pair) }
 
   var pairs = List<Pair>(), i: Size = 0, j: Size = 0
   while i < left.size and j < right.size {
     invariant splits_at(table, i, j) and worth_of(pairs) == table.best(i, j)
     invariant is_allowed(left, right, tolerance, pairs)
     invariant every pair in pairs { pair.left < i and pair.right < j }
+    invariant every pair in pairs { is_needed(table, pair) }
 
     (left_end, right_end) = next_gap(left, right, tolerance, i, j)
     found = sweep.best_pairs(left[i..left_end], right[j..right_end], tolerance)
@@ -27,6 +29,7 @@ pub fn best_pairs(left: [Int], right: [Int], tolerance: Tolerance) -> List<Pair>
     spec earlier = pairs
     for done, pair in found {
       invariant worth_of(pairs) == worth_of(earlier) + worth_of(found[..done])
+      invariant every added in pairs { is_needed(table, added) }
       invariant every added in pairs {
         added.left < left_end
           and added.right < right_end
@@ -34,6 +37,7 @@ pub fn best_pairs(left: [Int], right: [Int], tolerance: Tolerance) -> List<Pair>
             or (added.left < i + found[done].left and added.right < j + found[done].right))
       }
 
+      proof a_part_needs_the_same(table, i, j, left_end, right_end, pair.left + 1, pair.right + 1)
       pairs.push(Pair { left: i + pair.left, right: j + pair.right, offset: pair.offset })
     }
 

@@ -56,3 +56,25 @@ proof fn parts_add_up(
     parts_add_up(table, gap_i, gap_j, end_i, end_j, i - 1, j - 1)
   }
 }
+
+// So a part needs an item just when the whole table does.
+proof fn a_part_needs_the_same(
+  table: Table,
+  gap_i: Int,
+  gap_j: Int,
+  end_i: Int,
+  end_j: Int,
+  i: Int,
+  j: Int,
+) {
+  require table.is_valid(), splits_at(table, gap_i, gap_j)
+  require 0 < i, gap_i + i <= end_i <= table.left.size
+  require 0 < j, gap_j + j <= end_j <= table.right.size
+
+  spec own = Table { ..table, left: table.left[gap_i..end_i], right: table.right[gap_j..end_j] }
+  claim needs_latest(table, gap_i + i, gap_j + j) == needs_latest(own, i, j)
+
+  parts_add_up(table, gap_i, gap_j, end_i, end_j, i, j)
+  parts_add_up(table, gap_i, gap_j, end_i, end_j, i - 1, j)
+  parts_add_up(table, gap_i, gap_j, end_i, end_j, i, j - 1)
+}

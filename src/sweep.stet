@@ -10,8 +10,8 @@ part sweep_proof
 
 import ./rules { is_allowed, is_allowed_pair, is_ascending }
 import ./table {
-  Table, flipping_keeps_best, more_items_never_hurt, needed_left_is_paired, needed_right_is_paired,
-  table_for, worth, worth_of,
+  Table, flipping_keeps_best, is_needed, more_items_never_hurt, needed_left_is_paired,
+  needed_right_is_paired, needs_latest, table_for, worth, worth_of,
 }
 import ./terms { Distance, Pair, Tolerance }
 
@@ -142,6 +142,7 @@ pub fn best_pairs(left: [Int], right: [Int], tolerance: Tolerance) -> List<Pair>
   spec table = table_for(left, right, tolerance)
   claim is_allowed(left, right, tolerance, result)
   claim worth_of(result) == table.best(left.size, right.size)
+  claim every pair in result { is_needed(table, pair) }
 
   gains = find_gains(left, right, tolerance)
   var pairs = List<Pair>(), i = left.size, j = right.size
@@ -152,6 +153,7 @@ pub fn best_pairs(left: [Int], right: [Int], tolerance: Tolerance) -> List<Pair>
       is_allowed_pair(left, right, tolerance, pair) and pair.left >= i and pair.right >= j
     }
 
+    invariant every pair in pairs { is_needed(table, pair) }
     invariant is_in_reverse_order(pairs)
 
     proof a_step_back(table, i, j)

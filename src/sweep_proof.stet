@@ -132,17 +132,6 @@ spec fn is_on_path(table: Table, i: Int, j: Int) -> Bool {
     and (j == 0 or i == table.left.size or table.right[j - 1] < table.left[i])
 }
 
-// Whether the best for two prefixes is lost without the item that's last in the merged list.
-spec fn needs_latest(table: Table, i: Int, j: Int) -> Bool {
-  require 0 < i <= table.left.size, 0 < j <= table.right.size
-
-  if table.left[i - 1] <= table.right[j - 1] {
-    table.needs_right(i, j)
-  } else {
-    table.needs_left(i, j)
-  }
-}
-
 spec fn are_gains(table: Table, gains: [Bool]) -> Bool {
   every i in 1..table.left.size + 1 {
     every j in 1..table.right.size + 1 {

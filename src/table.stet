@@ -43,6 +43,24 @@ pub spec fn Table.needs_right(self, i: Int, j: Int) -> Bool { @best(i, j) > @bes
 
 pub spec fn Table.needs_left(self, i: Int, j: Int) -> Bool { @best(i, j) > @best(i - 1, j) }
 
+// Whether the best for two prefixes is lost without the item that's last in the merged list.
+pub spec fn needs_latest(table: Table, i: Int, j: Int) -> Bool {
+  require 0 < i <= table.left.size, 0 < j <= table.right.size
+
+  if table.left[i - 1] <= table.right[j - 1] {
+    table.needs_right(i, j)
+  } else {
+    table.needs_left(i, j)
+  }
+}
+
+// Whether the items up to this pair would do worse without the later of its two partners.
+pub spec fn is_needed(table: Table, pair: Pair) -> Bool {
+  pair.left < table.left.size
+    and pair.right < table.right.size
+    and needs_latest(table, pair.left + 1, pair.right + 1)
+}
+
 pub proof fn flipping_keeps_best(table: Table, i: Int, j: Int) {
   decreases max(i + j, 0)
   claim table.flipped().best(j, i) == table.best(i, j)

@@ -2,7 +2,8 @@
 
 part parts_proof
 
-import ./rules { is_allowed, is_ascending }
+import ./earliest
+import ./rules { has_earliest_keys, is_allowed, is_ascending }
 import ./sweep
 import ./table { Table, is_needed, needs_latest, table_for, worth_of }
 import ./terms { Pair, Tolerance }
@@ -13,7 +14,7 @@ pub fn best_pairs(left: [Int], right: [Int], tolerance: Tolerance) -> List<Pair>
   spec table = table_for(left, right, tolerance)
   claim is_allowed(left, right, tolerance, result)
   claim worth_of(result) == table.best(left.size, right.size)
-  claim every pair in result { is_needed(table, pair) }
+  claim has_earliest_keys(left, right, tolerance, result)
 
   var pairs = List<Pair>(), i: Size = 0, j: Size = 0
   while i < left.size and j < right.size {
@@ -46,6 +47,7 @@ pub fn best_pairs(left: [Int], right: [Int], tolerance: Tolerance) -> List<Pair>
 
   proof later_rights_add_nothing(table, i, j, i, right.size)
   proof later_lefts_add_nothing(table, i, j, left.size, j)
+  proof earliest.needed_pairs_have_earliest_keys(left, right, tolerance, pairs)
   pairs
 }
 

@@ -55,6 +55,27 @@ pub spec fn is_unbeaten(left: [Int], right: [Int], tolerance: Tolerance, pairs: 
   }
 }
 
+// As many pairs, with no more total distance.
+pub spec fn is_as_good(rival: [Pair], pairs: [Pair]) -> Bool {
+  rival.size == pairs.size and total_distance(rival) <= total_distance(pairs)
+}
+
+// No allowed pairing that's as good has an earlier key, on either side, in any of its pairs.
+pub spec fn has_earliest_keys(
+  left: [Int],
+  right: [Int],
+  tolerance: Tolerance,
+  pairs: [Pair],
+) -> Bool {
+  is_allowed(left, right, tolerance, pairs) and every rival: List<Pair> {
+    if is_allowed(left, right, tolerance, rival) and is_as_good(rival, pairs) {
+      every at, pair in pairs {
+        left[pair.left] <= left[rival[at].left] and right[pair.right] <= right[rival[at].right]
+      }
+    }
+  }
+}
+
 // `unused` has each position below `size` that isn't in `used`, once and in order, and no others.
 pub spec fn is_the_rest(size: Int, used: [Size], unused: [Size]) -> Bool {
   is_strictly_ascending(unused) and every position: Size {

@@ -4,7 +4,9 @@
 pub module
 
 import ./src/parts
-import ./src/rules { is_allowed, is_ascending, is_first_fall, is_median, is_the_rest, is_unbeaten }
+import ./src/rules {
+  has_earliest_items, is_allowed, is_ascending, is_first_fall, is_median, is_the_rest, is_unbeaten,
+}
 import ./src/summary
 import ./src/table
 import ./src/terms
@@ -76,6 +78,9 @@ pub fn pair_keys(left: [Int], right: [Int], tolerance: Tolerance) -> Pairing fai
   // No other such pairing has more pairs, or as many with less total distance.
   claim if succeeds { is_unbeaten(left, right, tolerance, result.pairs) }
 
+  // Ties go to the earliest items, on both sides and in every pair.
+  claim if succeeds { has_earliest_items(left, right, tolerance, result.pairs) }
+
   // Each item is either in a pair or listed as unmatched, and never both.
   claim if succeeds {
     is_the_rest(left.size, result.pairs.map(pair => pair.left), result.unmatched_left)
@@ -95,7 +100,9 @@ pub fn pair_keys(left: [Int], right: [Int], tolerance: Tolerance) -> Pairing fai
   check_order(right, :right)
 
   var pairs = parts.best_pairs(left, right, tolerance)
+  spec found = pairs
   ties.prefer_earliest(left, right, edit pairs)
+  proof ties.first_unused_items_are_earliest(left, right, tolerance, found, pairs)
   proof table.best_is_unbeaten(left, right, tolerance, pairs)
 
   Pairing {

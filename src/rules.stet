@@ -60,6 +60,23 @@ pub spec fn is_as_good(rival: [Pair], pairs: [Pair]) -> Bool {
   rival.size == pairs.size and total_distance(rival) <= total_distance(pairs)
 }
 
+// No allowed pairing that's as good has an earlier item, on either side, in its first pair, or in
+// its second, and so on.
+pub spec fn has_earliest_items(
+  left: [Int],
+  right: [Int],
+  tolerance: Tolerance,
+  pairs: [Pair],
+) -> Bool {
+  every rival: List<Pair> {
+    if is_allowed(left, right, tolerance, rival) and is_as_good(rival, pairs) {
+      every at, pair in pairs {
+        pair.left <= rival[at].left and pair.right <= rival[at].right
+      }
+    }
+  }
+}
+
 // No allowed pairing that's as good has an earlier key, on either side, in any of its pairs.
 pub spec fn has_earliest_keys(
   left: [Int],

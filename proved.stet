@@ -39,3 +39,73 @@ pub proof fn a_paired_item_is_not_unmatched(left: [Int], right: [Int], tolerance
     }
   }
 }
+
+// An item never goes unmatched in favor of the next in its list, if it would do just as well.
+pub proof fn no_item_loses_a_tie_to_the_next(
+  left: [Int],
+  right: [Int],
+  tolerance: Tolerance,
+  at: Size,
+) {
+  claim if pair_keys(left, right, tolerance) returns pairing
+      and pairing.pairs.get(at) is some(pair) {
+    if pair.left > 0 and pairing.unmatched_left.has(pair.left - 1) {
+      is_worse(right[pair.right] - left[pair.left - 1], pair.offset, tolerance)
+    }
+  }
+
+  claim if pair_keys(left, right, tolerance) returns pairing
+      and pairing.pairs.get(at) is some(pair) {
+    if pair.right > 0 and pairing.unmatched_right.has(pair.right - 1) {
+      is_worse(right[pair.right - 1] - left[pair.left], pair.offset, tolerance)
+    }
+  }
+
+  if pair_keys(left, right, tolerance) returns pairing and at < pairing.pairs.size {
+    pairs = pairing.pairs
+    pair = pairs[at]
+    if pair.left > 0 and pairing.unmatched_left.has(pair.left - 1) {
+      prove at == 0 or pairs.map(each => each.left)[at - 1] != pair.left - 1
+      an_earlier_pair_is_worse(left, right, tolerance, pairs, at, pair.left - 1, pair.right)
+    }
+
+    if pair.right > 0 and pairing.unmatched_right.has(pair.right - 1) {
+      prove at == 0 or pairs.map(each => each.right)[at - 1] != pair.right - 1
+      an_earlier_pair_is_worse(left, right, tolerance, pairs, at, pair.left, pair.right - 1)
+    }
+  }
+}
+
+spec fn is_worse(offset: Int, chosen: Int, tolerance: Tolerance) -> Bool {
+  offset < -tolerance.early
+    or offset > tolerance.late
+    or max(offset, -offset) > max(chosen, -chosen)
+}
+
+// Otherwise, putting items i and j in that pair's place would give a rival that wins the tie.
+proof fn an_earlier_pair_is_worse(
+  left: [Int],
+  right: [Int],
+  tolerance: Tolerance,
+  pairs: List<Pair>,
+  at: Size,
+  i: Size,
+  j: Size,
+) {
+  require rules.is_allowed(left, right, tolerance, pairs),
+    rules.has_earliest_items(left, right, tolerance, pairs)
+  require at < pairs.size <= 1 << 48,
+    i <= pairs[at].left,
+    j <= pairs[at].right,
+    i + j < pairs[at].left + pairs[at].right
+  require at == 0 or (pairs[at - 1].left < i and pairs[at - 1].right < j)
+  claim is_worse(right[j] - left[i], pairs[at].offset, tolerance)
+
+  if not is_worse(right[j] - left[i], pairs[at].offset, tolerance) {
+    rival = pairs[..at] + [Pair { left: i, right: j, offset: right[j] - left[i] }] + pairs[at + 1..]
+    prove pairs == pairs[..at] + [pairs[at]] + pairs[at + 1..]
+    prove rules.is_allowed(left, right, tolerance, rival)
+    prove rules.is_as_good(rival, pairs)
+    prove pairs[at].left <= rival[at].left and pairs[at].right <= rival[at].right
+  }
+}

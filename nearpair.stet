@@ -48,11 +48,16 @@ pub fn pair_by<Left: Any, Right: Any>(
   right_key: fn(Right) -> Int,
   tolerance: Tolerance,
 ) -> Pairing fails OutOfOrder {
-  // The answer is that of `pair_keys` for the items' keys, so its claims hold here too.
+  // The answer or refusal is that of `pair_keys` for the items' keys, so its claims hold here too.
   spec left_keys = left.map(left_key)
   spec right_keys = right.map(right_key)
   claim succeeds == (is_ascending(left_keys) and is_ascending(right_keys))
   claim if succeeds { result == pair_keys(left_keys, right_keys, tolerance) }
+  claim if fails problem { pair_keys(left_keys, right_keys, tolerance) fails problem }
+
+  // Only a key function can make it panic or loop forever.
+  claim never panics
+  claim terminates
 
   pair_keys(left.map(left_key), right.map(right_key), tolerance)
 }

@@ -1,6 +1,6 @@
 // What must never happen to a user, worded without the terms that the package's own claims use.
 // This file is only here for its proofs.
-import ./nearpair { Pair, Tolerance, pair_keys }
+import ./nearpair { Pair, Pairing, Tolerance, pair_by, pair_keys }
 import ./src/rules
 
 // If neither instrument missed an event, there's a pair for every event.
@@ -108,4 +108,30 @@ proof fn an_earlier_pair_is_worse(
     prove rules.is_as_good(rival, pairs)
     prove pairs[at].left <= rival[at].left and pairs[at].right <= rival[at].right
   }
+}
+
+// These two types stand for a user's.
+pub data Sent { label: Text, ms: Int }
+pub data Heard { samples: List<u8> }
+
+// `pair_by` is only proved for the functions that it's passed. So keep these as parameters, which
+// makes its claims cover every key function.
+pub fn pair_by_any_keys(
+  sent: [Sent],
+  heard: [Heard],
+  sent_key: fn(Sent) -> Int,
+  heard_key: fn(Heard) -> Int,
+  tolerance: Tolerance,
+) -> Pairing {
+  // Items that are in order of their keys always get an answer.
+  claim succeeds == (sent.map(sent_key).is_sorted() and heard.map(heard_key).is_sorted())
+
+  // A pair's positions find two items in the user's own lists, whose keys are near enough.
+  claim if succeeds {
+    every pair in result.pairs {
+      -tolerance.early <= heard_key(heard[pair.right]) - sent_key(sent[pair.left]) <= tolerance.late
+    }
+  }
+
+  pair_by(sent, heard, sent_key, heard_key, tolerance)
 }

@@ -101,17 +101,52 @@ test "the order that counts is that of the keys" {
   }
 }
 
-test "each item's key is asked for once" {
-  var asked = List<Int>()
+fn noted(item: Int, edit asked: List<Int>) -> Int {
+  asked.push(item)
+  item
+}
+
+test "each item's key is asked for once, on both sides, even if a list is out of order" {
+  left: List<Int> = each([1, 2, 3], [2, 1, 3], [])
+  right: List<Int> = each([2], [4, 5, 6, 7], [5, 4, 6, 7], [])
+  var asked_left = List<Int>(), asked_right = List<Int>(), is_refused = false
   _ = pair_by(
-    [1, 2, 3],
-    [2],
-    n => {
-      asked.push(n)
-      n
-    },
-    n => n,
+    left,
+    right,
+    n => noted(n, edit asked_left),
+    n => noted(n, edit asked_right),
     Tolerance.either_way(5),
+  ) catch _ {
+    is_refused = true
+  }
+
+  expect asked_left == left and asked_right == right
+  expect is_refused == not (left.is_sorted() and right.is_sorted())
+}
+
+// The items are all alike, so only the order of the calls tells them apart.
+fn pair_by_turns(left_keys: [Int], right_keys: [Int], tolerance: Tolerance) -> Pairing {
+  var asked_left = List<Int>(), asked_right = List<Int>()
+  pair_by(
+    List.filled(left_keys.size, "left"),
+    List.filled(right_keys.size, "right"),
+    _ => noted(left_keys[asked_left.size], edit asked_left),
+    _ => noted(right_keys[asked_right.size], edit asked_right),
+    tolerance,
   )
-  expect asked == [1, 2, 3]
+}
+
+test "key functions that keep state get the answer for the keys they gave" (
+  left: List<Int>,
+  right: List<Int>,
+  tolerance: Tolerance,
+) {
+  left_keys = each(left, left.sorted())
+  right_keys = each(right, right.sorted())
+  expected = pair_keys(left_keys, right_keys, tolerance) catch problem {
+    expect pair_by_turns(left_keys, right_keys, tolerance) fails problem
+    return
+  }
+
+  expect pair_by_turns(left_keys, right_keys, tolerance) == expected
 }

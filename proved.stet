@@ -135,3 +135,24 @@ pub fn pair_by_any_keys(
 
   pair_by(sent, heard, sent_key, heard_key, tolerance)
 }
+
+// Each item's key is asked for once and in order, on both sides, even if the lists are then
+// refused.
+pub fn items_asked_for(left: [Int], right: [Int], tolerance: Tolerance) -> (List<Int>, List<Int>) {
+  claim result.0 == left and result.1 == right
+
+  var asked_left = List<Int>(), asked_right = List<Int>()
+  _ = pair_by(
+    left,
+    right,
+    item => noted(item, edit asked_left),
+    item => noted(item, edit asked_right),
+    tolerance,
+  ) catch _ {}
+  (asked_left, asked_right)
+}
+
+fn noted(item: Int, edit asked: List<Int>) -> Int {
+  asked.push(item)
+  item
+}

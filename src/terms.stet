@@ -8,6 +8,8 @@ pub data Tolerance { early: Distance, late: Distance }
 
 // Allows the same distance in both directions.
 pub fn Tolerance.either_way(distance: Distance) -> Tolerance {
+  claim result.early == distance and result.late == distance
+
   Tolerance { early: distance, late: distance }
 }
 

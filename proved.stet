@@ -65,12 +65,10 @@ pub proof fn no_item_loses_a_tie_to_the_next(
     pairs = pairing.pairs
     pair = pairs[at]
     if pair.left > 0 and pairing.unmatched_left.has(pair.left - 1) {
-      prove at == 0 or pairs.map(each => each.left)[at - 1] != pair.left - 1
       an_earlier_pair_is_worse(left, right, tolerance, pairs, at, pair.left - 1, pair.right)
     }
 
     if pair.right > 0 and pairing.unmatched_right.has(pair.right - 1) {
-      prove at == 0 or pairs.map(each => each.right)[at - 1] != pair.right - 1
       an_earlier_pair_is_worse(left, right, tolerance, pairs, at, pair.left, pair.right - 1)
     }
   }
@@ -103,10 +101,10 @@ proof fn an_earlier_pair_is_worse(
 
   if not is_worse(right[j] - left[i], pairs[at].offset, tolerance) {
     rival = pairs[..at] + [Pair { left: i, right: j, offset: right[j] - left[i] }] + pairs[at + 1..]
-    prove pairs == pairs[..at] + [pairs[at]] + pairs[at + 1..]
     prove rules.is_allowed(left, right, tolerance, rival)
+
+    // It's no farther in that pair, and the same in all the others.
     prove rules.is_as_good(rival, pairs)
-    prove pairs[at].left <= rival[at].left and pairs[at].right <= rival[at].right
   }
 }
 

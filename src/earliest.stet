@@ -25,6 +25,7 @@ proof fn an_ending_is_limited(table: Table, i: Int, j: Int, end_i: Int, end_j: I
   require 0 <= i < end_i, 0 <= j < end_j
   claim ending_at(table, i, j) <= table.best(end_i, end_j)
 
+  // It's one of the choices for the entry at (i + 1, j + 1).
   more_items_never_hurt(table, i + 1, j + 1, end_i, end_j)
 }
 
@@ -54,8 +55,6 @@ proof fn trading_loses_nothing(
       + ending_at_later(table, ours[last], rival[last])
 
   (a, b) = (ours[last], rival[last])
-  prove worth_of(ours) == worth_of(ours[..last]) + table.gain(a.left, a.right)
-  prove worth_of(rival) == worth_of(rival[..last]) + table.gain(b.left, b.right)
   uncrossing_loses_nothing(table, a, b)
   if last > 0 {
     trading_loses_nothing(left, right, tolerance, ours[..last], rival[..last])
@@ -84,7 +83,6 @@ proof fn a_needed_pair_has_no_earlier_match(table: Table, pair: Pair, i: Int, j:
   claim table.left[i] == table.left[pair.left] and table.right[j] == table.right[pair.right]
 
   more_items_never_hurt(table, i, j, pair.left, pair.right)
-  an_ending_is_limited(table, pair.left, pair.right, pair.left + 1, pair.right + 1)
   if j < pair.right { an_ending_is_limited(table, i, j, pair.left + 1, pair.right) }
   if i < pair.left { an_ending_is_limited(table, i, j, pair.left, pair.right + 1) }
 }
@@ -132,9 +130,6 @@ proof fn no_rival_has_an_earlier_key(
 
     // So the later items have the rival's keys, and the same holds without the last pairs.
     prove left[later.0] == left[b.left] and right[later.1] == right[b.right]
-    prove worth_of(ours) == worth_of(ours[..last]) + table.gain(a.left, a.right)
-    prove worth_of(rival) == worth_of(rival[..last]) + table.gain(later.0, later.1)
-    an_ending_is_limited(table, a.left, a.right, own_end.0, own_end.1)
     no_rival_has_an_earlier_key(
       left,
       right,

@@ -30,7 +30,6 @@ pub fn best_pairs(left: [Int], right: [Int], tolerance: Tolerance) -> List<Pair>
     spec earlier = pairs
     for done, pair in found {
       invariant worth_of(pairs) == worth_of(earlier) + worth_of(found[..done])
-      invariant every added in pairs { is_needed(table, added) }
       invariant every added in pairs {
         added.left < left_end
           and added.right < right_end

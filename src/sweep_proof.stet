@@ -118,6 +118,7 @@ proof fn runs_advance(table: Table, runs: [Score], kept: [Score], i: Int, j: Int
     a_run_grows(table, kept[at], first + at, j)
   }
 
+  // The last run ends here.
   if kept.last() is some(run) {
     prove is_open(table, runs[runs.size - 1], i - 1, j)
     a_run_grows(table, run, i - 1, j)

@@ -23,13 +23,11 @@ pub fn prefer_earliest(left: [Int], right: [Int], edit pairs: [Pair]) {
 
   var next_left: Size = 0, next_right: Size = 0
   for done, edit pair in pairs {
-    invariant every at in 0..done { pairs[at].left < next_left and pairs[at].right < next_right }
+    // The pairs that are done have moved as far back as they can.
     invariant every at in 0..done { is_first_unused(left, right, pairs, at) }
     invariant done == 0
       or (next_left == pairs[done - 1].left + 1 and next_right == pairs[done - 1].right + 1)
     invariant done > 0 or (next_left == 0 and next_right == 0)
-    invariant done == found.size
-      or (next_left <= found[done].left and next_right <= found[done].right)
 
     pair.left = first_alike(left, next_left, pair.left)
     pair.right = first_alike(right, next_right, pair.right)

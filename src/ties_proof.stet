@@ -24,7 +24,6 @@ pub proof fn first_unused_items_are_earliest(
       }
     }
   } by {
-    prove is_as_good(rival, found)
     no_rival_has_an_earlier_item(left, right, tolerance, pairs, rival, pairs.size)
   }
 }
@@ -54,6 +53,5 @@ proof fn no_rival_has_an_earlier_item(
 
   if count > 0 {
     no_rival_has_an_earlier_item(left, right, tolerance, pairs, rival, count - 1)
-    prove is_first_unused(left, right, pairs, count - 1)
   }
 }

@@ -15,7 +15,8 @@
 3. No other such pairing has more pairs, or as many with less total distance.
 4. No item goes missing: each one is either in a pair or listed as unmatched.
 5. The offsets and their median are those of the pairs that I was given.
-6. Ties are settled the same way every time.
+6. Ties are settled the same way every time: they go to the earliest items, on both sides and in
+   every pair.
 7. Lists that are in order always get an answer, however large their keys or the tolerance.
 
 ## Other rules

@@ -19,3 +19,47 @@ must only panic explicitly' > src/main.stet
 stet prove
 test "$(stet run)" = "b-y 7
 a was lost"
+
+echo "A program that must never panic or hang can use every call, and all that they return"
+cat > src/main.stet <<'END'
+import you/nearpair { Distance, Tolerance }
+
+must not panic
+must terminate
+
+// One can't be copied and the other borrows, unlike the types in the package's own proofs.
+unique type Ticket { ms: Int }
+data Line { text: Str }
+
+// Each index here, and the `never`, has to be proved from the package's claims.
+fn show_items(tickets: [Ticket], lines: [Line], tolerance: Tolerance) {
+  pairing = nearpair.pair_by(tickets, lines, item => item.ms, item => item.text.size, tolerance)
+  for pair in pairing.pairs { Console.print("{tickets[pair.left].ms}-{lines[pair.right].text}") }
+  for at in pairing.unmatched_left { Console.print("left {tickets[at].ms}") }
+  for at in pairing.unmatched_right { Console.print("right {lines[at].text}") }
+  if not pairing.pairs.is_empty() { Console.print("median {pairing.median_offset else never}") }
+}
+
+// A refusal's position has a key before it, and only a list that's out of order is refused.
+fn show_keys(keys: [Int], tolerance: Tolerance) {
+  _ = nearpair.pair_keys(keys.sorted(), [], tolerance) catch _ { never }
+  _ = nearpair.pair_keys(keys, [], tolerance) catch problem {
+    Console.print("{problem}: {keys[problem.position - 1]}, {keys[problem.position]}")
+  }
+}
+
+fn main() {
+  numbers = Env.args().filter_map(arg => arg.to_int())
+  tolerance = Tolerance.either_way(Distance.of(numbers.first() else 0) else 0)
+  lines = [Line { text: "abc" }, Line { text: "abcdefghi" }]
+  show_items(numbers.sorted().map(ms => Ticket { ms }), lines, tolerance)
+  show_keys(numbers, tolerance)
+}
+END
+stet prove
+test "$(stet run -- 1 20 4)" = "4-abc
+left 1
+left 20
+right abcdefghi
+median -1
+the left list is out of order: item 2 has a smaller key than the one before: 20, 4"

@@ -38,7 +38,9 @@ type Lane {
 
 // Drops the runs whose next item would be too far from a partner at `key`, or any later one.
 fn Lane.expire(edit self, key: Int) {
-  proved require @open_runs.size <= @taken <= @keys.size
+  // Keep `items()` here. A Deque's own `size` is code, which an importer's proofs would have to
+  // assume returns, and then none of the package's claims could prove one of its guards.
+  proved require @open_runs.items().size <= @taken <= @keys.size
   spec runs = old @open_runs.items()
   claim @open_runs.size <= runs.size and @open_runs.items() == runs[runs.size - @open_runs.size..]
   claim every at in @taken - runs.size..@taken - @open_runs.size { key - @keys[at] > @reach }

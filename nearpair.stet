@@ -3,6 +3,9 @@
 
 pub module
 
+// Without this, `stet add` warns that the package could panic. It doesn't cover a key function.
+must not panic
+
 import ./src/parts
 import ./src/rules {
   has_earliest_items, is_allowed, is_ascending, is_first_fall, is_median, is_the_rest, is_unbeaten,

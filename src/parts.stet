@@ -75,6 +75,8 @@ fn next_gap(
 // Whether each list's items from its position on are too far ahead for the other list's items
 // before its position.
 fn is_gap(left: [Int], right: [Int], tolerance: Tolerance, i: Size, j: Size) -> Bool {
+  proved require i <= left.size and j <= right.size
+
   (i == 0 or j == right.size or i128(right[j]) - left[i - 1] > tolerance.late)
     and (j == 0 or i == left.size or i128(left[i]) - right[j - 1] > tolerance.early)
 }

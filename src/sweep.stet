@@ -129,11 +129,15 @@ fn find_gains(left: [Int], right: [Int], tolerance: Tolerance) -> List<Bool> {
 
 // Whether the merged list goes on with a left item, after i left items and j right ones.
 pub fn is_left_next(left: [Int], right: [Int], i: Size, j: Size) -> Bool {
+  proved require i <= left.size and j <= right.size
+
   i < left.size and (j == right.size or left[i] <= right[j])
 }
 
 // Whether the first i left items and the first j right ones are a prefix of the merged list.
 fn is_merged_prefix(left: [Int], right: [Int], i: Size, j: Size) -> Bool {
+  proved require i <= left.size and j <= right.size
+
   (i == 0 or j == right.size or left[i - 1] <= right[j])
     and (j == 0 or i == left.size or right[j - 1] < left[i])
 }

@@ -9,7 +9,10 @@ trap 'rm -rf "$work"' EXIT
 
 stet new "$work/user" tool empty
 cd "$work/user"
-stet add "$package" you/nearpair
+
+echo "Adding it gives no warning about panics"
+stet add "$package" you/nearpair > "$work/added" 2>&1 || { cat "$work/added"; exit 1; }
+if grep panic "$work/added"; then exit 1; fi
 
 echo "README.md's example can be released by a program that has to prove its indexes"
 sed -n '/^```stet$/,/^```$/p' "$package/README.md" |
@@ -63,3 +66,25 @@ left 20
 right abcdefghi
 median -1
 the left list is out of order: item 2 has a smaller key than the one before: 20, 4"
+
+echo "Other programs can still pass key functions that may panic, keep state or use ports"
+cat > src/main.stet <<'END'
+import you/nearpair { Tolerance }
+
+fn main() {
+  gaps = Env.args().map(arg => arg.to_int() else panic("expected a number"))
+  var elapsed = 0
+  pairing = nearpair.pair_by(gaps, ["10", "31"], gap => {
+    elapsed += gap
+    elapsed
+  }, text => {
+    Console.print("asked for {text}")
+    text.to_int() else panic("expected a number")
+  }, Tolerance.either_way(1))
+  Console.print("{pairing.pairs.map(pair => (pair.left, pair.right))}")
+}
+END
+stet prove
+test "$(stet run -- 10 10 10)" = "asked for 10
+asked for 31
+[(0, 0), (2, 1)]"

@@ -8,6 +8,10 @@
   it's a whole number and an offset that really occurred.
 - **How are the items returned?** As positions in the caller's lists, so nothing is copied, and
   equal items can be told apart.
+- **May a key function fail?** We take it that every item has a key, so one that can fail doesn't
+  compile. `pair_by` could pass its failure on instead.
+- **Is there a limit on time or memory?** The spec gives none, so no test or proof sets one. A
+  change that made large lists slow would only show as test/large.stet taking longer.
 
 ## Rules that must always hold
 1. No item is used twice, and pairs never cross in order.

@@ -1,17 +1,13 @@
 # Notes
 
 ## Open questions about the spec
-- **Does "ordered" mean sorted by key?** We take it so, since the gaps that the spec splits at only
-  make sense then. Keys may repeat. A list whose keys ever fall is refused, and never sorted for the
-  caller.
-- **What's the median of an even number of offsets?** We take the lower of the middle two, so that
-  it's a whole number and an offset that really occurred.
-- **How are the items returned?** As positions in the caller's lists, so nothing is copied, and
-  equal items can be told apart.
-- **May a key function fail?** We take it that every item has a key, so one that can fail doesn't
-  compile. `pair_by` could pass its failure on instead.
-- **Is there a limit on time or memory?** The spec gives none, so no test or proof sets one. A
-  change that made large lists slow would only show as test/large.stet taking longer.
+- **Which refusal wins, if finding marks has several reasons for one?** The ticket only ranks those
+  of pairing. We take them as it lists them: a least above the most, a negative width, a size below
+  1, and then the left list's order and the right's.
+- **What position does a single key's failure give, if its expected key doesn't fit?** We take the
+  key as a list of one, so it's 0.
+- **Is there a limit on memory?** None is given, so none is set. Finding holds all of one stretch's
+  candidates at once, so a long stretch with a very wide range of differences can run out.
 
 ## Rules that must always hold
 1. No item is used twice, and pairs never cross in order.
@@ -21,8 +17,18 @@
 5. The offsets and their median are those of the pairs that I was given.
 6. Ties are settled the same way every time: they go to the earliest items, on both sides and in
    every pair.
-7. Lists that are in order always get an answer, however large their keys or the tolerance.
+7. Lists that are in order always get an answer, however large their keys or the tolerance. With
+   marks, they do unless a mark breaks the order or an expected key doesn't fit in an Int.
+8. Correcting the clock never reorders my items.
+9. Marks that were found are always in an order that pairing accepts.
+10. With marks, rules 1 to 6 hold, measured from the expected keys.
 
 ## Other rules
 - If both lists are out of order, the failure names the left one. It names the first key that falls.
-- `pair_by` asks for each item's key once, before it checks the order.
+- A call that takes key functions asks for each item's key once, before it checks anything.
+- With marks, the left list's order is that of its own keys. One that falls is refused, even if both
+  keys have the same expected key.
+- Marks that break the order are refused even if no key needs them, as when a list is empty.
+- In finding, items that have the same key count separately, both as support and as candidates.
+- A window may reach beyond the least or the most difference, but it only ever holds candidates.
+- Each large test fails once it passes a minute.

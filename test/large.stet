@@ -1,6 +1,7 @@
 // Pairs large lists whose whole answer is known, in the shapes that would be slowest for a table of
 // candidate pairs. The number of items on a side can be given as an argument.
 import nearpair { Pair, Pairing, Tolerance }
+import ./limit { within_a_minute }
 
 data Expected { partners: List<(Int, Int)>, median: Int? }
 data WrongAnswer { shape: Text, part: Text }
@@ -32,14 +33,16 @@ fn wrong_part(left: [Int], right: [Int], found: Pairing, expected: Expected) -> 
 
 fn check(shape: Str, left: [Int], right: [Int], reach: Int, expected: Expected) {
   tolerance = Tolerance.either_way(reach)
-  start = Clock.monotonic()
-  found = nearpair.pair_keys(left, right, tolerance)
-  Console.print("{shape}: {found.pairs.size} pairs in {Clock.monotonic() - start}")
+  within_a_minute(shape, () => {
+    start = Clock.monotonic()
+    found = nearpair.pair_keys(left, right, tolerance)
+    Console.print("{shape}: {found.pairs.size} pairs in {Clock.monotonic() - start}")
 
-  if wrong_part(left, right, found, expected) is some(part) { fail WrongAnswer { shape, part } }
-  if nearpair.pair_by(left, right, key => key, key => key, tolerance) != found {
-    fail WrongAnswer { shape, part: "pair_by" }
-  }
+    if wrong_part(left, right, found, expected) is some(part) { fail WrongAnswer { shape, part } }
+    if nearpair.pair_by(left, right, key => key, key => key, tolerance) != found {
+      fail WrongAnswer { shape, part: "pair_by" }
+    }
+  })
 }
 
 fn main() {

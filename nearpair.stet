@@ -6,6 +6,7 @@ pub module
 // Without this, `stet add` warns that the package could panic. It doesn't cover a key function.
 must not panic
 
+import ./src/clocks
 import ./src/parts
 import ./src/rules {
   has_earliest_items, is_allowed, is_ascending, is_first_fall, is_median, is_the_rest, is_unbeaten,
@@ -18,6 +19,9 @@ import ./src/ties
 pub type Distance = terms.Distance
 pub type Tolerance = terms.Tolerance
 pub type Pair = terms.Pair
+pub type Mark = terms.Mark
+pub type MarkOutOfOrder = clocks.MarkOutOfOrder
+pub type ExpectedKeyOutOfRange = clocks.ExpectedKeyOutOfRange
 
 pub data Pairing {
   // In the order of both lists.
@@ -119,6 +123,13 @@ pub fn pair_keys(left: [Int], right: [Int], tolerance: Tolerance) -> Pairing fai
     median_offset: summary.median(pairs.map(pair => pair.offset)),
     pairs,
   }
+}
+
+// Where a left key is expected on the right clock. Between two marks, that's on the straight line
+// through them, rounded down. Outside them, it's the key shifted by the nearest mark's difference,
+// and with no marks it's the key itself. If it doesn't fit in an Int, the failure's position is 0.
+pub fn expected_key(key: Int, marks: [Mark]) -> Int fails MarkOutOfOrder | ExpectedKeyOutOfRange {
+  clocks.expected_keys([key], marks)[0]
 }
 
 fn check_order(keys: [Int], side: Side) fails OutOfOrder {

@@ -16,3 +16,6 @@ pub fn Tolerance.either_way(distance: Distance) -> Tolerance {
 // The positions of two partners in their lists. The offset is the right key minus the left key, so
 // it's positive if the right item is late.
 pub data Pair { left: Size, right: Size, offset: Int }
+
+// One moment on both clocks, as a left key and a right key.
+pub data Mark { left: Int, right: Int }

@@ -125,6 +125,32 @@ pub fn pair_keys(left: [Int], right: [Int], tolerance: Tolerance) -> Pairing fai
   }
 }
 
+// The same as `pair_by`, for clocks that disagree. The tolerance, the distances, the offsets and
+// their median are all measured from each left item's `expected_key`.
+pub fn pair_by_with_marks<Left: Any, Right: Any>(
+  left: [Left],
+  right: [Right],
+  left_key: fn(Left) -> Int,
+  right_key: fn(Right) -> Int,
+  tolerance: Tolerance,
+  marks: [Mark],
+) -> Pairing fails OutOfOrder | MarkOutOfOrder | ExpectedKeyOutOfRange {
+  pair_keys_with_marks(left.map(left_key), right.map(right_key), tolerance, marks)
+}
+
+// The same as `pair_by_with_marks`, for lists that are their own keys.
+pub fn pair_keys_with_marks(
+  left: [Int],
+  right: [Int],
+  tolerance: Tolerance,
+  marks: [Mark],
+) -> Pairing fails OutOfOrder | MarkOutOfOrder | ExpectedKeyOutOfRange {
+  // `pair_keys` checks the order too, but only after the marks, which could also hide a fall.
+  check_order(left, :left)
+  check_order(right, :right)
+  pair_keys(clocks.expected_keys(left, marks), right, tolerance)
+}
+
 // Where a left key is expected on the right clock. Between two marks, that's on the straight line
 // through them, rounded down. Outside them, it's the key shifted by the nearest mark's difference,
 // and with no marks it's the key itself. If it doesn't fit in an Int, the failure's position is 0.

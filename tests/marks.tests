@@ -1,9 +1,14 @@
 // Expected keys, and pairing by them.
 import big { Integer }
-import nearpair { ExpectedKeyOutOfRange, Mark, MarkOutOfOrder, expected_key }
+import nearpair {
+  ExpectedKeyOutOfRange, Mark, MarkOutOfOrder, OutOfOrder, Pair, Pairing, Tolerance, expected_key,
+  pair_by_with_marks, pair_keys, pair_keys_with_marks,
+}
+import random
 
 const lowest = Int.min_value()
 const highest = Int.max_value()
+const exact = Tolerance { early: 0, late: 0 }
 
 fn marks_at(keys: [(Int, Int)]) -> List<Mark> { keys.map(((left, right)) => Mark { left, right }) }
 
@@ -58,6 +63,72 @@ test "the messages about marks name their positions" {
     == "the expected key of left item 1 doesn't fit in an Int"
 }
 
+test "pairs, offsets and the median are measured from the expected keys" {
+  marks = marks_at([(0, 400), (1000, 1410)])
+  expect pair_keys_with_marks(
+    [0, 500, 1000, 2000],
+    [401, 903, 1200, 2412],
+    Tolerance.either_way(5),
+    marks,
+  )
+    == Pairing {
+      pairs: [
+        Pair { left: 0, right: 0, offset: 1 },
+        Pair { left: 1, right: 1, offset: -2 },
+        Pair { left: 3, right: 3, offset: 2 },
+      ],
+      unmatched_left: [2],
+      unmatched_right: [2],
+      median_offset: 1,
+    }
+}
+
+test "of two items with the same expected key, the first one wins" {
+  pairing =
+    pair_keys_with_marks([-7, -3], [-10], exact, marks_at([(-10, -20), (-7, -10), (0, -10)]))
+  expect pairing.pairs == [Pair { left: 0, right: 0, offset: 0 }]
+  expect pairing.unmatched_left == [1]
+}
+
+test "pairing is refused at the first item whose expected key doesn't fit" {
+  left: List<Int> = each([0, highest], [0, highest, highest])
+  expect pair_keys_with_marks(left, [1], exact, marks_at([(0, 1)])) fails ExpectedKeyOutOfRange {
+    position: 1,
+  }
+}
+
+test "pairing is refused at the first mark that breaks the order, before any key is carried" {
+  left: List<Int> = each([1], [], [lowest, highest])
+  expect pair_keys_with_marks(left, [1], exact, marks_at([
+    (0, 0),
+    (10, 10),
+    (10, 20),
+  ])) fails MarkOutOfOrder { position: 2 }
+  expect pair_keys_with_marks(left, [1], exact, marks_at([(0, 5), (10, 4)])) fails MarkOutOfOrder {
+    position: 1,
+  }
+}
+
+test "a list that's out of order is refused before the marks are" {
+  marks = each(marks_at([(0, 0), (10, 10), (10, 20)]), marks_at([(0, 5), (10, 4)]))
+  expect pair_keys_with_marks([1], [2, 1], exact, marks) fails OutOfOrder {
+    side: :right,
+    position: 1,
+  }
+
+  expect pair_keys_with_marks([1, 2, 0], [2, 1], exact, marks) fails OutOfOrder {
+    side: :left,
+    position: 2,
+  }
+}
+
+test "a left key that falls is refused, even if its expected key doesn't fall" {
+  expect pair_keys_with_marks([6, 5], [0], exact, marks_at([(0, 0), (10, 0)])) fails OutOfOrder {
+    side: :left,
+    position: 1,
+  }
+}
+
 // Marks that are in order, made from any keys.
 fn in_order(marks: [Mark]) -> List<Mark> {
   var lefts = marks.map(mark => mark.left).sorted()
@@ -89,4 +160,63 @@ test "any key is expected where the model says" (key: Int, any_marks: List<Mark>
   } else {
     expect expected_key(key, marks) fails ExpectedKeyOutOfRange { position: 0 }
   }
+}
+
+fn check_against_model(left: [Int], right: [Int], tolerance: Tolerance, marks: [Mark]) {
+  if left.find_where(key => model_expected_key(key, marks) is none) is some(position) {
+    expect pair_keys_with_marks(left, right, tolerance, marks) fails ExpectedKeyOutOfRange {
+      position,
+    }
+  } else {
+    expected = left.filter_map(key => model_expected_key(key, marks))
+    expect pair_keys_with_marks(left, right, tolerance, marks)
+      == pair_keys(expected, right, tolerance)
+  }
+}
+
+test "any keys are paired as the model's expected keys are" (
+  left: List<Int>,
+  right: List<Int>,
+  tolerance: Tolerance,
+  marks: List<Mark>,
+) {
+  check_against_model(left.sorted(), right.sorted(), tolerance, in_order(marks))
+}
+
+test "crowded keys and marks are paired as the model's expected keys are" (seed: u64) {
+  var rng = random.new(seed)
+  left = List.filled_by(rng.below(40), _ => rng.below(100) - 50).sorted()
+  right = List.filled_by(rng.below(40), _ => rng.below(100) - 50).sorted()
+  marks =
+    List.filled_by(rng.below(20), _ => Mark { left: rng.below(80) - 40, right: rng.below(80) - 40 })
+  check_against_model(
+    left,
+    right,
+    Tolerance { early: rng.below(5), late: rng.below(5) },
+    in_order(marks),
+  )
+}
+
+test "pairing by marks takes any items, and asks for each key once, even if it's refused" {
+  marks = each(marks_at([(10, 3)]), marks_at([(10, 3), (10, 3)]))
+  var asked_left = List<Int>(), asked_right = List<Text>()
+  pairs = pair_by_with_marks(
+    [1, 2],
+    ["a", "abc"],
+    number => {
+      asked_left.push(number)
+      10 * number
+    },
+    word => {
+      asked_right.push(word)
+      word.size
+    },
+    exact,
+    marks,
+  ).pairs catch MarkOutOfOrder { position: 1 } {
+    List<Pair>()
+  }
+
+  expect asked_left == [1, 2] and asked_right == ["a", "abc"]
+  expect pairs == if marks.size == 1 { [Pair { left: 0, right: 1, offset: 0 }] } else { [] }
 }

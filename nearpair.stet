@@ -7,6 +7,7 @@ pub module
 must not panic
 
 import ./src/clocks
+import ./src/finding
 import ./src/parts
 import ./src/rules {
   has_earliest_items, is_allowed, is_ascending, is_first_fall, is_median, is_the_rest, is_unbeaten,
@@ -22,6 +23,11 @@ pub type Pair = terms.Pair
 pub type Mark = terms.Mark
 pub type MarkOutOfOrder = clocks.MarkOutOfOrder
 pub type ExpectedKeyOutOfRange = clocks.ExpectedKeyOutOfRange
+pub type Search = terms.Search
+pub type InvalidSearch = finding.InvalidSearch
+pub type FoundMarks = finding.FoundMarks
+pub type SkippedStretch = finding.SkippedStretch
+pub type SkipReason = finding.SkipReason
 
 pub data Pairing {
   // In the order of both lists.
@@ -156,6 +162,29 @@ pub fn pair_keys_with_marks(
 // and with no marks it's the key itself. If it doesn't fit in an Int, the failure's position is 0.
 pub fn expected_key(key: Int, marks: [Mark]) -> Int fails MarkOutOfOrder | ExpectedKeyOutOfRange {
   clocks.expected_keys([key], marks)[0]
+}
+
+// Guesses marks for two lists whose clocks disagree. It cuts the left list into stretches, and
+// takes a mark from each one in which more than half of the items agree on a difference, and only
+// on one. README.md has the exact rules, and says when the guess goes wrong. Each list has to be in
+// order of its key, and each item's key is asked for once.
+pub fn find_marks_by<Left: Any, Right: Any>(
+  left: [Left],
+  right: [Right],
+  left_key: fn(Left) -> Int,
+  right_key: fn(Right) -> Int,
+  search: Search,
+) -> FoundMarks fails InvalidSearch | OutOfOrder {
+  find_marks(left.map(left_key), right.map(right_key), search)
+}
+
+// The same as `find_marks_by`, for lists that are their own keys.
+pub fn find_marks(left: [Int], right: [Int], search: Search) -> FoundMarks
+    fails InvalidSearch | OutOfOrder {
+  finding.check_search(search)
+  check_order(left, :left)
+  check_order(right, :right)
+  finding.find_marks(left, right, search)
 }
 
 fn check_order(keys: [Int], side: Side) fails OutOfOrder {

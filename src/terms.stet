@@ -19,3 +19,14 @@ pub data Pair { left: Size, right: Size, offset: Int }
 
 // One moment on both clocks, as a left key and a right key.
 pub data Mark { left: Int, right: Int }
+
+// How to look for marks.
+pub data Search {
+  // The least and the most that a right key minus its left partner's may be, inclusive.
+  least: Int,
+  most: Int,
+  // How far apart two differences may be, and still agree.
+  width: Int,
+  // How many left items to take for each mark.
+  stretch_size: Int,
+}

@@ -1,0 +1,145 @@
+// Finding marks, on cases that were worked out by hand.
+import nearpair {
+  FoundMarks, InvalidSearch, Mark, OutOfOrder, Search, SkipReason, SkippedStretch, Tolerance,
+  find_marks, find_marks_by, pair_keys_with_marks,
+}
+
+const lowest = Int.min_value()
+const highest = Int.max_value()
+
+fn found(marks: [(Int, Int)], skipped: [(Size, SkipReason)] = []) -> FoundMarks {
+  FoundMarks {
+    marks: marks.map(((left, right)) => Mark { left, right }),
+    skipped: skipped.map(((position, reason)) => SkippedStretch { position, reason }),
+  }
+}
+
+test "marks are found for a drifting clock, and the lists are then paired by them" {
+  left = [0, 100, 250, 450, 700, 1000, 1350]
+  right = [400, 502, 651, 860, 1412, 1763]
+  guess = find_marks(left, right, Search { least: 0, most: 500, width: 4, stretch_size: 3 })
+  expect guess == found([(250, 651), (1000, 1412)])
+
+  pairing = pair_keys_with_marks(left, right, Tolerance.either_way(10), guess.marks)
+  expect pairing.pairs.map(pair => (Int(pair.left), Int(pair.right), pair.offset))
+    == [(0, 0, -1), (1, 1, 1), (2, 2, 0), (3, 3, 7), (5, 4, 0), (6, 5, 1)]
+  expect pairing.unmatched_left == [4] and pairing.median_offset == 0
+}
+
+test "a steady pulse is ambiguous, unless the range of differences leaves one answer" {
+  (left, right) = ([0, 100, 200, 300], [30, 130, 230, 330])
+  search = Search { least: 0, most: 90, width: 2, stretch_size: 4 }
+  expect find_marks(left, right, search) == found([(100, 130)])
+  expect find_marks(left, right, Search { ..search, most: 150 }) == found([], [(0, :ambiguous)])
+  expect find_marks(left, right, Search { ..search, least: -70 }) == found([], [(0, :ambiguous)])
+}
+
+test "of overlapping windows that tie, the lowest wins" {
+  search = Search { least: 0, most: 90, width: 2, stretch_size: 4 }
+  expect find_marks([0, 100, 200, 300], [10, 112, 212, 314], search) == found([(100, 112)])
+}
+
+test "the best window starts as low as it can, and a rival may begin just past it" {
+  // The best window is from 6 to 10, so the one from 11 to 15 doesn't overlap it.
+  search = Search { least: 10, most: 11, width: 4, stretch_size: 1 }
+  expect find_marks([0], [10, 11], search) == found([], [(0, :ambiguous)])
+}
+
+test "a burst only has the support of one item, and half of the items aren't enough" {
+  left = [0, 100, 300, 600]
+  right = [10, 11, 12, 13, 14, 50, 150, 350]
+  search = Search { least: 0, most: 60, width: 4, stretch_size: 4 }
+  expect find_marks(left, right, search) == found([(100, 150)])
+  expect find_marks(left, right[..7], search) == found([], [(0, :weak)])
+}
+
+test "items that have the same key count separately" {
+  search = Search { least: 0, most: 9, width: 2, stretch_size: 3 }
+  expect find_marks([0, 0, 50], [5], search) == found([(0, 5)])
+  expect find_marks([0, 20, 40], [5, 26, 47, 47, 47], search) == found([(40, 47)])
+}
+
+test "a mark that may not follow the last one kept is dropped" {
+  search = Search { least: 0, most: 8, width: 0, stretch_size: 1 }
+  expect find_marks([0, 0, 10], [5, 16], search) == found([(0, 5), (10, 16)], [(1, :backward)])
+
+  // The second stretch's mark would be (20, 45), whose right key falls.
+  expect find_marks([0, 10, 20, 23], [45, 48, 50, 60], Search {
+    least: 25,
+    most: 50,
+    width: 0,
+    stretch_size: 2,
+  }) == found([(0, 50)], [(2, :backward)])
+}
+
+test "leftovers join the last stretch, a short list is one stretch, and an empty one has none" {
+  (count, starts) =
+    each((0, List<Size>()), (1, [0]), (5, [0]), (6, [0, 3]), (8, [0, 3]), (9, [0, 3, 6]))
+  search = Search { least: 0, most: 8, width: 0, stretch_size: 3 }
+  expect find_marks(List.filled(count, 0), [], search)
+    == found([], starts.map(at => (at, SkipReason.weak)))
+}
+
+test "keys and searches can be as large as an Int" {
+  search = Search { least: lowest, most: highest, width: highest, stretch_size: each(50, highest) }
+  expect find_marks([], [5, 16], search) == found([])
+  expect find_marks([lowest], [-1, highest], search) == found([(lowest, -1)])
+  expect find_marks([highest], [lowest, -1], search) == found([(highest, -1)])
+  expect find_marks([0], [lowest, highest], search) == found([], [(0, :ambiguous)])
+}
+
+test "a search that makes no sense is refused, and then a list that's out of order" {
+  keys: List<Int> = each([], [2, 1])
+  valid = Search { least: 1, most: 1, width: 0, stretch_size: 1 }
+  expect find_marks(keys, keys, Search {
+    least: 1,
+    most: 0,
+    width: -1,
+    stretch_size: 0,
+  }) fails InvalidSearch.least_above_most
+
+  expect find_marks(keys, keys, Search {
+    ..valid,
+    width: -1,
+    stretch_size: 0,
+  }) fails InvalidSearch.negative_width
+
+  expect find_marks(keys, keys, Search {
+    ..valid,
+    stretch_size: each(0, lowest),
+  }) fails InvalidSearch.size_below_one
+
+  expect find_marks([1, 2, 0], keys, valid) fails OutOfOrder { side: :left, position: 2 }
+  expect find_marks([], [2, 1], valid) fails OutOfOrder { side: :right, position: 1 }
+}
+
+test "the messages about a search say what's wrong with it" {
+  expect InvalidSearch.all.map(problem => "{problem}") == [
+    "the search's least difference is above its most",
+    "the search's width is negative",
+    "the search's stretch size is below 1",
+  ]
+}
+
+test "finding takes any items, and asks for each key once, even if it's refused" {
+  search = Search { least: -17, most: -17, width: each(0, -1), stretch_size: 1 }
+  var asked_left = List<Int>(), asked_right = List<Text>()
+  guess = find_marks_by(
+    [1, 2],
+    ["a", "abc"],
+    number => {
+      asked_left.push(number)
+      10 * number
+    },
+    word => {
+      asked_right.push(word)
+      word.size
+    },
+    search,
+  ) catch InvalidSearch(_) {
+    found([])
+  }
+
+  expect asked_left == [1, 2] and asked_right == ["a", "abc"]
+  expect guess == if search.width == 0 { found([(20, 3)], [(0, :weak)]) } else { found([]) }
+}

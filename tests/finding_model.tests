@@ -1,0 +1,133 @@
+// Compares finding marks with a slow, plain version that's written from the ticket's words.
+import nearpair {
+  FoundMarks, Mark, Search, SkipReason, SkippedStretch, Tolerance, find_marks, pair_keys_with_marks,
+}
+import random
+
+data Candidate { item: Int, difference: i128, mark: Mark }
+
+fn candidates_of(stretch: [Int], right: [Int], search: Search) -> List<Candidate> {
+  var candidates = List<Candidate>()
+  for item, key in stretch {
+    for other in right {
+      difference = i128(other) - key
+      if search.least <= difference <= search.most {
+        candidates.push(Candidate { item, difference, mark: Mark { left: key, right: other } })
+      }
+    }
+  }
+
+  candidates
+}
+
+// Where each window starts that could hold a candidate. If there are too many to try, it's just
+// those that have a candidate at one end.
+fn window_starts(candidates: [Candidate], search: Search) -> List<i128> {
+  lowest = i128(search.least) - search.width
+  if search.most - lowest < 200 {
+    return List.filled_by(Int(search.most - lowest) + 1, at => lowest + at)
+  }
+
+  candidates.map(each => each.difference - search.width) + candidates.map(each => each.difference)
+}
+
+fn inside(candidates: [Candidate], start: i128, width: Int) -> List<Candidate> {
+  candidates.filter(candidate => start <= candidate.difference <= start + width)
+}
+
+fn support(candidates: [Candidate], start: i128, width: Int) -> Int {
+  Set.of(inside(candidates, start, width).map(candidate => candidate.item)).size
+}
+
+fn model_mark(stretch: [Int], right: [Int], search: Search) -> Mark fails SkipReason {
+  candidates = candidates_of(stretch, right, search)
+  width = search.width
+  majorities = window_starts(candidates, search)
+    .filter(start => 2 * support(candidates, start, width) > stretch.size)
+  best = majorities.min_by(start => (-support(candidates, start, width), start)) else fail :weak
+  if majorities.any(start => start > best + width or start + width < best) { fail :ambiguous }
+
+  chosen = inside(candidates, best, width).sorted_by(each => (each.difference, each.mark.left))
+  chosen[if chosen.size % 2 == 1 { chosen.size / 2 } else { chosen.size / 2 - 1 }].mark
+}
+
+fn model_find(left: [Int], right: [Int], search: Search) -> FoundMarks {
+  var found = FoundMarks { marks: [], skipped: [] }
+  count = if left.is_empty() { 0 } else { max(1, left.size / search.stretch_size) }
+  for number in 0..count {
+    position = number * search.stretch_size
+    stretch = if number == count - 1 {
+      left[position..]
+    } else {
+      left[position..][..search.stretch_size]
+    }
+
+    mark = model_mark(stretch, right, search) catch reason {
+      found.skipped.push(SkippedStretch { position, reason })
+      continue
+    }
+
+    if found.marks.all(kept => kept.left < mark.left and kept.right <= mark.right) {
+      found.marks.push(mark)
+    } else {
+      found.skipped.push(SkippedStretch { position, reason: :backward })
+    }
+  }
+
+  found
+}
+
+fn check_against_model(left: [Int], right: [Int], search: Search) {
+  found = find_marks(left, right, search)
+  expect found == model_find(left, right, search)
+  expect pair_keys_with_marks([], [], Tolerance.either_way(0), found.marks) succeeds
+}
+
+test "any keys give the model's marks, unless the search is refused" (
+  left: List<Int>,
+  right: List<Int>,
+  search: Search,
+) {
+  if search.least > search.most or search.width < 0 or search.stretch_size < 1 {
+    expect find_marks(left.sorted(), right.sorted(), search) fails _
+  } else {
+    check_against_model(left.sorted(), right.sorted(), search)
+  }
+}
+
+fn near_an_end_or_zero(edit rng: random.Rng) -> Int {
+  choices = [Int.min_value() + rng.below(4), rng.below(7) - 3, Int.max_value() - rng.below(4)]
+  choices[rng.below(3)]
+}
+
+test "keys and searches at the ends of an Int give the model's marks" (seed: u64) {
+  var rng = random.new(seed)
+  for _ in 0..20 {
+    left = List.filled_by(rng.below(6), _ => near_an_end_or_zero(edit rng)).sorted()
+    right = List.filled_by(rng.below(6), _ => near_an_end_or_zero(edit rng)).sorted()
+    limits = List.filled_by(2, _ => near_an_end_or_zero(edit rng)).sorted()
+    width = if rng.below(2) == 0 { rng.below(4) } else { Int.max_value() - rng.below(4) }
+    check_against_model(left, right, Search {
+      least: limits[0],
+      most: limits[1],
+      width,
+      stretch_size: 1 + rng.below(4),
+    })
+  }
+}
+
+test "crowded lists give the model's marks" (seed: u64) {
+  var rng = random.new(seed)
+  for _ in 0..10 {
+    span = 1 + rng.below(200)
+    left = List.filled_by(rng.below(30), _ => rng.below(span) - 50).sorted()
+    right = List.filled_by(rng.below(30), _ => rng.below(span) - 50).sorted()
+    least = rng.below(30) - 20
+    check_against_model(left, right, Search {
+      least,
+      most: least + rng.below(25),
+      width: rng.below(8),
+      stretch_size: 1 + rng.below(9),
+    })
+  }
+}

@@ -1,8 +1,9 @@
-// Finding marks, on cases that were worked out by hand.
+// Finding marks, on cases whose answers are known.
 import nearpair {
-  FoundMarks, InvalidSearch, Mark, OutOfOrder, Search, SkipReason, SkippedStretch, Tolerance,
-  find_marks, find_marks_by, pair_keys_with_marks,
+  FoundMarks, InvalidSearch, Mark, OutOfOrder, Pairing, Search, SkipReason, SkippedStretch,
+  Tolerance, find_marks, find_marks_by, pair_keys, pair_keys_with_marks,
 }
+import random
 
 const lowest = Int.min_value()
 const highest = Int.max_value()
@@ -142,4 +143,35 @@ test "finding takes any items, and asks for each key once, even if it's refused"
 
   expect asked_left == [1, 2] and asked_right == ["a", "abc"]
   expect guess == if search.width == 0 { found([(20, 3)], [(0, :weak)]) } else { found([]) }
+}
+
+data Heard { event: Int, ms: Int }
+
+fn true_pairs(left: [Heard], right: [Heard], pairing: Pairing) -> Int {
+  pairing.pairs.count(pair => left[pair.left].event == right[pair.right].event)
+}
+
+test "found marks recover the true pairs of a clock that drifts 50 ppm for 5.5 hours" {
+  // There's about one event a second. Each side misses 2%, and the right one is up to 5 ms off.
+  var rng = random.new(1), left = List<Heard>(), right = List<Heard>(), ms = 0, on_both = 0
+  for event in 0..19_800 {
+    ms += 11 + rng.below(1980)
+    (is_left, is_right) = (rng.below(50) > 0, rng.below(50) > 0)
+    if is_left { left.push(Heard { event, ms }) }
+    if is_right {
+      right.push(Heard { event, ms: ms + ms / 20_000 + rng.below(11) - 5 })
+    }
+
+    if is_left and is_right { on_both += 1 }
+  }
+
+  (left_keys, right_keys) = (left.map(heard => heard.ms), right.map(heard => heard.ms))
+  tolerance = Tolerance.either_way(20)
+  expect 100 * true_pairs(left, right, pair_keys(left_keys, right_keys, tolerance)) < 3 * on_both
+
+  search = Search { least: -2000, most: 2000, width: 15, stretch_size: 50 }
+  guess = find_marks(left_keys, right_keys, search)
+  pairing = pair_keys_with_marks(left_keys, right_keys, tolerance, guess.marks)
+  expect guess.skipped.is_empty()
+  expect 1000 * true_pairs(left, right, pairing) >= 995 * on_both
 }

@@ -1,0 +1,119 @@
+// Pairs large lists by marks, and finds marks for them, in shapes whose whole answer is known. The
+// number of items on a side can be given as an argument.
+import nearpair { FoundMarks, Mark, Pair, Pairing, Search, SkipReason, SkippedStretch, Tolerance }
+import random
+import ./limit { within_a_minute }
+
+data WrongAnswer { shape: Text }
+
+// Each right key is just after the expected key of the left item at the same position.
+fn check_pairing(shape: Str, left: [Int], marks: [Mark], expected_keys: [Int]) {
+  right = expected_keys.map(key => key + 1)
+  tolerance = Tolerance.either_way(1)
+  expected = Pairing {
+    pairs: List.filled_by(left.size, at => Pair { left: at, right: at, offset: 1 }),
+    unmatched_left: [],
+    unmatched_right: [],
+    median_offset: 1,
+  }
+
+  within_a_minute(shape, () => {
+    start = Clock.monotonic()
+    found = nearpair.pair_keys_with_marks(left, right, tolerance, marks)
+    Console.print("{shape}: {found.pairs.size} pairs in {Clock.monotonic() - start}")
+
+    by_keys = nearpair.pair_by_with_marks(left, right, key => key, key => key, tolerance, marks)
+    if found != expected or by_keys != expected { fail WrongAnswer { shape } }
+  })
+}
+
+fn check_finding(shape: Str, left: [Int], right: [Int], search: Search, expected: FoundMarks) {
+  within_a_minute(shape, () => {
+    start = Clock.monotonic()
+    found = nearpair.find_marks(left, right, search)
+    Console.print("{shape}: {found.marks.size} marks in {Clock.monotonic() - start}")
+
+    by_keys = nearpair.find_marks_by(left, right, key => key, key => key, search)
+    if found != expected or by_keys != expected { fail WrongAnswer { shape } }
+  })
+}
+
+fn check_pairings(size: Size) {
+  tens = List.filled_by(size, i => 10 * i)
+  check_pairing("no marks", tens, [], tens)
+
+  between = List.filled_by(size + 1, i => Mark { left: 10 * i - 5, right: 20 * i - 10 })
+  check_pairing("a mark for each item", tens, between, tens.map(key => 2 * key))
+
+  flat = between.map(mark => Mark { ..mark, right: 7 })
+  check_pairing("one expected key for all", tens, flat, List.filled(size, 7))
+
+  // These keys are so far from the first mark that each product needs more than an i128.
+  (low, high) = (Int.min_value(), Int.max_value())
+  widest = [Mark { left: low, right: low }, Mark { left: high, right: high - 1 }]
+  far = tens.map(key => key + (1 << 62))
+  check_pairing("the widest marks", far, widest, far.map(key => key - 1))
+}
+
+fn all_skipped(count: Size, search: Search, reason: SkipReason) -> List<SkippedStretch> {
+  List.filled_by(count, at => SkippedStretch { position: at * search.stretch_size, reason })
+}
+
+fn check_findings(size: Size) {
+  // Events are 1,000 apart on average, so this range gives each item about ten candidates.
+  var rng = random.new(1), now = 0
+  left = List.filled_by(size, _ => {
+    now += 1 + rng.below(2000)
+    now
+  })
+
+  right = left.map(key => key + 500)
+  search = Search { least: -5000, most: 5000, width: 0, stretch_size: 50 }
+  count = size / 50
+  middles =
+    List.filled_by(count, at => Mark { left: left[50 * at + 24], right: right[50 * at + 24] })
+  check_finding("ten candidates each", left, right, search, FoundMarks {
+    marks: middles,
+    skipped: [],
+  })
+
+  middle = Mark { left: left[(size - 1) / 2], right: right[(size - 1) / 2] }
+  check_finding(
+    "one long stretch",
+    left,
+    right,
+    Search { ..search, stretch_size: size },
+    FoundMarks { marks: [middle], skipped: [] },
+  )
+
+  weak = all_skipped(count, search, :weak)
+  check_finding("no candidates", left, right.map(key => key - 2 * now), search, FoundMarks {
+    marks: [],
+    skipped: weak,
+  })
+
+  // Each item of a steady pulse has candidates 3, 1,003 and so on up to 9,003 after it.
+  pulse = List.filled_by(size, i => 1000 * i)
+  echo = List.filled_by(size + 9, i => 1000 * i + 3)
+  singly = Search { least: 0, most: 9999, width: 0, stretch_size: 1 }
+  ambiguous = all_skipped(size, singly, :ambiguous)
+  check_finding("a stretch for each item", pulse, echo, singly, FoundMarks {
+    marks: [],
+    skipped: ambiguous,
+  })
+
+  // Every candidate is in one window, which has ten for each item.
+  same = List.filled(size, 7)
+  whole = Search { least: 0, most: 0, width: Int.max_value(), stretch_size: size }
+  check_finding("equal keys", same, same[..10], whole, FoundMarks {
+    marks: [Mark { left: 7, right: 7 }],
+    skipped: [],
+  })
+}
+
+fn main() {
+  size = if Env.args() is [arg] { arg.to_int() else panic("expected a size") } else { 1_000_000 }
+  if size < 50 or size % 50 != 0 { panic("expected a multiple of 50") }
+  check_pairings(size)
+  check_findings(size)
+}

@@ -10,7 +10,8 @@ import ./src/clocks
 import ./src/finding
 import ./src/parts
 import ./src/rules {
-  has_earliest_items, is_allowed, is_ascending, is_first_fall, is_median, is_the_rest, is_unbeaten,
+  all_fit, are_in_order, expected_at, fits, has_earliest_items, is_first_break, is_first_misfit,
+  is_allowed, is_ascending, is_first_fall, is_median, is_the_rest, is_unbeaten,
 }
 import ./src/summary
 import ./src/table
@@ -83,12 +84,7 @@ pub fn pair_keys(left: [Int], right: [Int], tolerance: Tolerance) -> Pairing fai
   claim terminates
 
   // A refusal names the first key that falls, in the left list if both are out of order.
-  claim if fails OutOfOrder { side, position } {
-    match side {
-      :left => is_first_fall(left, position)
-      :right => is_ascending(left) and is_first_fall(right, position)
-    }
-  }
+  claim if fails OutOfOrder { side, position } { is_first_fall_of(left, right, side, position) }
 
   // No item is used twice, no pair exceeds the tolerance, and pairs never cross.
   claim if succeeds { is_allowed(left, right, tolerance, result.pairs) }
@@ -141,6 +137,25 @@ pub fn pair_by_with_marks<Left: Any, Right: Any>(
   tolerance: Tolerance,
   marks: [Mark],
 ) -> Pairing fails OutOfOrder | MarkOutOfOrder | ExpectedKeyOutOfRange {
+  // The answer or refusal is that of `pair_keys_with_marks` for the items' keys.
+  spec left_keys = left.map(left_key)
+  spec right_keys = right.map(right_key)
+  claim succeeds
+    == (is_ascending(left_keys)
+      and is_ascending(right_keys)
+      and are_in_order(marks)
+      and all_fit(left_keys, marks))
+  claim if succeeds {
+    result == pair_keys_with_marks(left_keys, right_keys, tolerance, marks)
+  }
+
+  claim if fails problem {
+    pair_keys_with_marks(left_keys, right_keys, tolerance, marks) fails problem
+  }
+
+  claim never panics
+  claim terminates
+
   pair_keys_with_marks(left.map(left_key), right.map(right_key), tolerance, marks)
 }
 
@@ -151,6 +166,27 @@ pub fn pair_keys_with_marks(
   tolerance: Tolerance,
   marks: [Mark],
 ) -> Pairing fails OutOfOrder | MarkOutOfOrder | ExpectedKeyOutOfRange {
+  // There are three reasons to refuse, and no others.
+  spec are_lists_ascending = is_ascending(left) and is_ascending(right)
+  claim succeeds == (are_lists_ascending and are_in_order(marks) and all_fit(left, marks))
+  claim never panics
+  claim terminates
+
+  // A refusal gives the first reason that applies, at the first position where it does.
+  claim if fails OutOfOrder { side, position } { is_first_fall_of(left, right, side, position) }
+  claim if fails MarkOutOfOrder { position } {
+    are_lists_ascending and is_first_break(marks, position)
+  }
+
+  claim if fails ExpectedKeyOutOfRange { position } {
+    are_lists_ascending and are_in_order(marks) and is_first_misfit(left, marks, position)
+  }
+
+  // The answer is that of `pair_keys` for the expected keys, so its claims hold of those.
+  claim if succeeds {
+    result == pair_keys(left.map(key => expected_at(key, marks)), right, tolerance)
+  }
+
   // `pair_keys` checks the order too, but only after the marks, which could also hide a fall.
   check_order(left, :left)
   check_order(right, :right)
@@ -161,6 +197,13 @@ pub fn pair_keys_with_marks(
 // through them, rounded down. Outside them, it's the key shifted by the nearest mark's difference,
 // and with no marks it's the key itself. If it doesn't fit in an Int, the failure's position is 0.
 pub fn expected_key(key: Int, marks: [Mark]) -> Int fails MarkOutOfOrder | ExpectedKeyOutOfRange {
+  claim succeeds == (are_in_order(marks) and fits(expected_at(key, marks)))
+  claim if succeeds { result == expected_at(key, marks) }
+  claim if fails MarkOutOfOrder { position } { is_first_break(marks, position) }
+  claim if fails ExpectedKeyOutOfRange { position } { are_in_order(marks) and position == 0 }
+  claim never panics
+  claim terminates
+
   clocks.expected_keys([key], marks)[0]
 }
 
@@ -185,6 +228,13 @@ pub fn find_marks(left: [Int], right: [Int], search: Search) -> FoundMarks
   check_order(left, :left)
   check_order(right, :right)
   finding.find_marks(left, right, search)
+}
+
+spec fn is_first_fall_of(left: [Int], right: [Int], side: Side, position: Int) -> Bool {
+  match side {
+    :left => is_first_fall(left, position)
+    :right => is_ascending(left) and is_first_fall(right, position)
+  }
 }
 
 fn check_order(keys: [Int], side: Side) fails OutOfOrder {

@@ -1,6 +1,10 @@
 // What must never happen to a user, worded without the terms that the package's own claims use.
 // This file is only here for its proofs.
-import ./nearpair { Pair, Pairing, Tolerance, pair_by, pair_keys }
+import ./nearpair {
+  Mark, Pair, Pairing, Tolerance, expected_key, pair_by, pair_by_with_marks, pair_keys,
+  pair_keys_with_marks,
+}
+import ./src/clocks
 import ./src/rules
 
 // If neither instrument missed an event, there's a pair for every event.
@@ -108,6 +112,32 @@ proof fn an_earlier_pair_is_worse(
   }
 }
 
+// Correcting the clock never reorders two items.
+pub proof fn expected_keys_keep_their_order(earlier: Int, later: Int, marks: [Mark]) {
+  require earlier <= later
+  claim if expected_key(earlier, marks) returns first
+      and expected_key(later, marks) returns second {
+    first <= second
+  }
+
+  if rules.are_in_order(marks) { clocks.order_is_kept(earlier, later, marks) }
+}
+
+// A mark is one moment, so its left key is expected at its right key, and is never refused.
+pub proof fn a_mark_is_expected_at_itself(marks: [Mark], at: Size) {
+  require rules.are_in_order(marks), at < marks.size
+  claim expected_key(marks[at].left, marks) == marks[at].right
+
+  clocks.a_mark_is_kept(marks, at)
+}
+
+// Without marks, nothing changes.
+pub proof fn no_marks_pair_as_before(left: [Int], right: [Int], tolerance: Tolerance) {
+  claim if pair_keys(left, right, tolerance) returns pairing {
+    pair_keys_with_marks(left, right, tolerance, []) == pairing
+  }
+}
+
 // These two types stand for a user's.
 pub data Sent { label: Text, ms: Int }
 pub data Heard { samples: List<u8> }
@@ -134,6 +164,25 @@ pub fn pair_by_any_keys(
   pair_by(sent, heard, sent_key, heard_key, tolerance)
 }
 
+pub fn pair_by_any_keys_with_marks(
+  sent: [Sent],
+  heard: [Heard],
+  sent_key: fn(Sent) -> Int,
+  heard_key: fn(Heard) -> Int,
+  tolerance: Tolerance,
+  marks: [Mark],
+) -> Pairing {
+  // A pair's offset is from the key that `expected_key` gives for its left item, and is allowed.
+  claim if succeeds {
+    every pair in result.pairs {
+      pair.offset == heard_key(heard[pair.right]) - expected_key(sent_key(sent[pair.left]), marks)
+        and -tolerance.early <= pair.offset <= tolerance.late
+    }
+  }
+
+  pair_by_with_marks(sent, heard, sent_key, heard_key, tolerance, marks)
+}
+
 // Each item's key is asked for once and in order, on both sides, even if the lists are then
 // refused.
 pub fn items_asked_for(left: [Int], right: [Int], tolerance: Tolerance) -> (List<Int>, List<Int>) {
@@ -146,6 +195,26 @@ pub fn items_asked_for(left: [Int], right: [Int], tolerance: Tolerance) -> (List
     item => noted(item, edit asked_left),
     item => noted(item, edit asked_right),
     tolerance,
+  ) catch _ {}
+  (asked_left, asked_right)
+}
+
+pub fn items_asked_for_with_marks(
+  left: [Int],
+  right: [Int],
+  tolerance: Tolerance,
+  marks: [Mark],
+) -> (List<Int>, List<Int>) {
+  claim result.0 == left and result.1 == right
+
+  var asked_left = List<Int>(), asked_right = List<Int>()
+  _ = pair_by_with_marks(
+    left,
+    right,
+    item => noted(item, edit asked_left),
+    item => noted(item, edit asked_right),
+    tolerance,
+    marks,
   ) catch _ {}
   (asked_left, asked_right)
 }

@@ -1,5 +1,5 @@
 // The terms that the package's claims are written in. None of this is compiled.
-import ./terms { Pair, Tolerance }
+import ./terms { Mark, Pair, Tolerance }
 
 pub spec fn is_ascending(keys: [Int]) -> Bool {
   every j in 0..keys.size {
@@ -104,4 +104,45 @@ pub spec fn is_the_rest(size: Int, used: [Size], unused: [Size]) -> Bool {
 pub spec fn is_median(numbers: [Int], median: Int) -> Bool {
   2 * numbers.count(number => number < median) < numbers.size
     and 2 * numbers.count(number => number <= median) >= numbers.size
+}
+
+// Each mark's left key is above those before it, and its right key isn't below theirs.
+pub spec fn are_in_order(marks: [Mark]) -> Bool {
+  every j in 0..marks.size {
+    every i in 0..j {
+      marks[i].left < marks[j].left and marks[i].right <= marks[j].right
+    }
+  }
+}
+
+// The mark at `position` is the first that breaks the order.
+pub spec fn is_first_break(marks: [Mark], position: Int) -> Bool {
+  0 < position < marks.size
+    and are_in_order(marks[..position])
+    and (marks[position].left <= marks[position - 1].left
+      or marks[position].right < marks[position - 1].right)
+}
+
+// A key's expected key, with no limit on its size.
+pub spec fn expected_at(key: Int, marks: [Mark]) -> Int {
+  last = marks.last() else return key
+  if marks.size == 1 or key > last.left { return key + (last.right - last.left) }
+
+  previous = marks[marks.size - 2]
+  if key <= previous.left { return expected_at(key, marks[..marks.size - 1]) }
+  previous.right
+    + ((last.right - previous.right) * (key - previous.left)).floor_div(last.left - previous.left)
+}
+
+pub spec fn fits(key: Int) -> Bool { Int.min_value() <= key <= Int.max_value() }
+
+pub spec fn all_fit(keys: [Int], marks: [Mark]) -> Bool {
+  every key in keys { fits(expected_at(key, marks)) }
+}
+
+// The key at `position` is the first whose expected key doesn't fit in an Int.
+pub spec fn is_first_misfit(keys: [Int], marks: [Mark], position: Int) -> Bool {
+  0 <= position < keys.size
+    and all_fit(keys[..position], marks)
+    and not fits(expected_at(keys[position], marks))
 }

@@ -1,0 +1,70 @@
+// Why one pass finds each expected key, and why those keep their order.
+part of clocks
+
+spec fn has_passed(key: Int, marks: [Mark], passed: Int) -> Bool {
+  0 <= passed <= marks.size
+    and (passed == 0 or marks[passed - 1].left <= key)
+    and (passed == marks.size or key < marks[passed].left)
+}
+
+spec fn on_line(key: Int, from: Mark, to: Mark) -> Int {
+  require from.left < to.left
+
+  from.right + ((to.right - from.right) * (key - from.left)).floor_div(to.left - from.left)
+}
+
+proof fn a_line_joins_its_marks(from: Mark, to: Mark) {
+  require from.left < to.left
+  claim on_line(from.left, from, to) == from.right and on_line(to.left, from, to) == to.right
+}
+
+proof fn a_line_never_falls(low: Int, high: Int, from: Mark, to: Mark) {
+  require low <= high, from.left < to.left, from.right <= to.right
+  claim on_line(low, from, to) <= on_line(high, from, to)
+}
+
+proof fn only_neighbors_matter(key: Int, marks: [Mark], passed: Int) {
+  require are_in_order(marks), has_passed(key, marks, passed)
+  decreases marks.size
+  claim expected_at(key, marks)
+    == if marks.is_empty() {
+      key
+    } else if passed == 0 {
+      key + marks[0].right - marks[0].left
+    } else if passed == marks.size {
+      key + marks[passed - 1].right - marks[passed - 1].left
+    } else {
+      on_line(key, marks[passed - 1], marks[passed])
+    }
+
+  last = marks.size - 1
+  if last > 0 {
+    a_line_joins_its_marks(marks[last - 1], marks[last])
+    if passed <= last { only_neighbors_matter(key, marks[..last], passed) }
+  }
+}
+
+pub proof fn a_mark_is_kept(marks: [Mark], at: Int) {
+  require are_in_order(marks), 0 <= at < marks.size
+  claim expected_at(marks[at].left, marks) == marks[at].right
+
+  only_neighbors_matter(marks[at].left, marks, at + 1)
+}
+
+pub proof fn order_is_kept(low: Int, high: Int, marks: [Mark]) {
+  require low <= high, are_in_order(marks)
+  decreases marks.size
+  claim expected_at(low, marks) <= expected_at(high, marks)
+
+  last = marks.size - 1
+  if last > 0 {
+    (from, to) = (marks[last - 1], marks[last])
+    a_line_joins_its_marks(from, to)
+    a_mark_is_kept(marks[..last], last - 1)
+    order_is_kept(low, high, marks[..last])
+    a_line_never_falls(low, high, from, to)
+    if low <= from.left { order_is_kept(low, from.left, marks[..last]) }
+    if low <= to.left { a_line_never_falls(low, to.left, from, to) }
+    if from.left <= high { a_line_never_falls(from.left, high, from, to) }
+  }
+}

@@ -7,11 +7,13 @@ pub module
 must not panic
 
 import ./src/clocks
-import ./src/finding
+import ./src/finding { is_from_a_stretch, is_rightly_skipped }
+import ./src/finding_rules { is_valid, stretch_count }
 import ./src/parts
 import ./src/rules {
   all_fit, are_in_order, expected_at, fits, has_earliest_items, is_first_break, is_first_misfit,
-  is_allowed, is_ascending, is_first_fall, is_median, is_the_rest, is_unbeaten,
+  is_allowed, is_ascending, is_first_fall, is_median, is_strictly_ascending, is_the_rest,
+  is_unbeaten,
 }
 import ./src/summary
 import ./src/table
@@ -218,12 +220,46 @@ pub fn find_marks_by<Left: Any, Right: Any>(
   right_key: fn(Right) -> Int,
   search: Search,
 ) -> FoundMarks fails InvalidSearch | OutOfOrder {
+  // The answer or refusal is that of `find_marks` for the items' keys.
+  spec left_keys = left.map(left_key)
+  spec right_keys = right.map(right_key)
+  claim succeeds == (is_valid(search) and is_ascending(left_keys) and is_ascending(right_keys))
+  claim if succeeds { result == find_marks(left_keys, right_keys, search) }
+  claim if fails problem { find_marks(left_keys, right_keys, search) fails problem }
+  claim never panics
+  claim terminates
+
   find_marks(left.map(left_key), right.map(right_key), search)
 }
 
 // The same as `find_marks_by`, for lists that are their own keys.
 pub fn find_marks(left: [Int], right: [Int], search: Search) -> FoundMarks
     fails InvalidSearch | OutOfOrder {
+  // Only a search that makes no sense is refused, or else a list that's out of order.
+  claim succeeds == (is_valid(search) and is_ascending(left) and is_ascending(right))
+  claim if fails InvalidSearch(_) { not is_valid(search) }
+  claim if fails OutOfOrder { side, position } {
+    is_valid(search) and is_first_fall_of(left, right, side, position)
+  }
+
+  claim never panics
+  claim terminates
+
+  // The marks are in an order that pairing accepts.
+  claim if succeeds { are_in_order(result.marks) }
+
+  // Each mark is a candidate in the best window of a stretch that's neither weak nor ambiguous.
+  claim if succeeds {
+    every mark in result.marks { is_from_a_stretch(mark, left, right, search) }
+  }
+
+  // There's a mark or a reason for each stretch, and the reasons are in order.
+  claim if succeeds {
+    result.marks.size + result.skipped.size == stretch_count(left.size, search.stretch_size)
+      and is_strictly_ascending(result.skipped.map(skip => skip.position))
+      and every skip in result.skipped { is_rightly_skipped(skip, left, right, search) }
+  }
+
   finding.check_search(search)
   check_order(left, :left)
   check_order(right, :right)

@@ -1,8 +1,8 @@
 // What must never happen to a user, worded without the terms that the package's own claims use.
 // This file is only here for its proofs.
 import ./nearpair {
-  Mark, Pair, Pairing, Tolerance, expected_key, pair_by, pair_by_with_marks, pair_keys,
-  pair_keys_with_marks,
+  FoundMarks, Mark, MarkOutOfOrder, Pair, Pairing, Search, Tolerance, expected_key, find_marks,
+  find_marks_by, pair_by, pair_by_with_marks, pair_keys, pair_keys_with_marks,
 }
 import ./src/clocks
 import ./src/rules
@@ -138,6 +138,22 @@ pub proof fn no_marks_pair_as_before(left: [Int], right: [Int], tolerance: Toler
   }
 }
 
+// Pairing never refuses marks that were found, whichever lists it's then given.
+pub proof fn found_marks_are_accepted(
+  left: [Int],
+  right: [Int],
+  search: Search,
+  other_left: [Int],
+  other_right: [Int],
+  tolerance: Tolerance,
+) {
+  claim if find_marks(left, right, search) returns found {
+    not (pair_keys_with_marks(
+      other_left, other_right, tolerance, found.marks,
+    ) fails MarkOutOfOrder { .. })
+  }
+}
+
 // These two types stand for a user's.
 pub data Sent { label: Text, ms: Int }
 pub data Heard { samples: List<u8> }
@@ -183,6 +199,25 @@ pub fn pair_by_any_keys_with_marks(
   pair_by_with_marks(sent, heard, sent_key, heard_key, tolerance, marks)
 }
 
+pub fn find_marks_by_any_keys(
+  sent: [Sent],
+  heard: [Heard],
+  sent_key: fn(Sent) -> Int,
+  heard_key: fn(Heard) -> Int,
+  search: Search,
+) -> FoundMarks {
+  // No mark is made up: it has the keys of two of the user's items, whose difference is in range.
+  claim if succeeds {
+    every mark in result.marks {
+      sent.map(sent_key).has(mark.left)
+        and heard.map(heard_key).has(mark.right)
+        and search.least <= mark.right - mark.left <= search.most
+    }
+  }
+
+  find_marks_by(sent, heard, sent_key, heard_key, search)
+}
+
 // Each item's key is asked for once and in order, on both sides, even if the lists are then
 // refused.
 pub fn items_asked_for(left: [Int], right: [Int], tolerance: Tolerance) -> (List<Int>, List<Int>) {
@@ -215,6 +250,24 @@ pub fn items_asked_for_with_marks(
     item => noted(item, edit asked_right),
     tolerance,
     marks,
+  ) catch _ {}
+  (asked_left, asked_right)
+}
+
+pub fn items_asked_for_in_finding(
+  left: [Int],
+  right: [Int],
+  search: Search,
+) -> (List<Int>, List<Int>) {
+  claim result.0 == left and result.1 == right
+
+  var asked_left = List<Int>(), asked_right = List<Int>()
+  _ = find_marks_by(
+    left,
+    right,
+    item => noted(item, edit asked_left),
+    item => noted(item, edit asked_right),
+    search,
   ) catch _ {}
   (asked_left, asked_right)
 }

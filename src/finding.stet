@@ -1,5 +1,13 @@
 // Guesses marks, from the difference that most of the items in each stretch agree on.
+
+part finding_proof
+
 import ./clocks
+import ./finding_rules {
+  has_candidate, has_rival, is_ambiguous, is_backed, is_best, is_valid, is_weak, starts_a_stretch,
+  stretch_at, stretch_count, support,
+}
+import ./rules { are_in_order, is_ascending, is_strictly_ascending }
 import ./terms { Mark, Search }
 
 pub type InvalidSearch = least_above_most | negative_width | size_below_one
@@ -40,14 +48,59 @@ pub fn check_search(search: Search) fails InvalidSearch {
   if search.stretch_size < 1 { fail :size_below_one }
 }
 
-// Both lists have to be in order, and the search has to be valid.
+// The skipped stretch is a real one, and it's weak or ambiguous if that's the reason given. One
+// that's backward is neither.
+pub spec fn is_rightly_skipped(
+  skip: SkippedStretch,
+  left: [Int],
+  right: [Int],
+  search: Search,
+) -> Bool {
+  if not starts_a_stretch(skip.position, left.size, search.stretch_size) { return false }
+  stretch = stretch_at(left, skip.position, search.stretch_size)
+  match skip.reason {
+    :weak => is_weak(stretch, right, search)
+    :ambiguous => is_ambiguous(stretch, right, search)
+    :backward => any mark: Mark { is_backed(mark, stretch, right, search) }
+  }
+}
+
+pub spec fn is_from_a_stretch(mark: Mark, left: [Int], right: [Int], search: Search) -> Bool {
+  any position in 0..left.size {
+    starts_a_stretch(position, left.size, search.stretch_size)
+      and is_backed(mark, stretch_at(left, position, search.stretch_size), right, search)
+  }
+}
+
 pub fn find_marks(left: [Int], right: [Int], search: Search) -> FoundMarks {
+  proved require is_ascending(right) and is_valid(search)
+  claim are_in_order(result.marks)
+  claim every mark in result.marks { is_from_a_stretch(mark, left, right, search) }
+  claim every skip in result.skipped { is_rightly_skipped(skip, left, right, search) }
+  claim is_strictly_ascending(result.skipped.map(skip => skip.position))
+  claim result.marks.size + result.skipped.size == stretch_count(left.size, search.stretch_size)
+
   var marks = List<Mark>(), skipped = List<SkippedStretch>(), next: Size = 0
   while next < left.size {
+    invariant next == left.size
+      or (starts_a_stretch(next, left.size, search.stretch_size)
+        and next == (marks.size + skipped.size) * search.stretch_size)
+    invariant next < left.size
+      or marks.size + skipped.size == stretch_count(left.size, search.stretch_size)
+    invariant are_in_order(marks)
+    invariant every mark in marks { is_from_a_stretch(mark, left, right, search) }
+    invariant every skip in skipped {
+      skip.position < next and is_rightly_skipped(skip, left, right, search)
+    }
+
+    invariant is_strictly_ascending(skipped.map(skip => skip.position))
+    decreases left.size - next
+
     // Leftovers join the last stretch.
     position = next
     is_last = (left.size - position) / 2 < search.stretch_size
     next = if is_last { left.size } else { position + search.stretch_size }
+    prove left[position..next] == stretch_at(left, position, search.stretch_size)
 
     mark = mark_of(left[position..next], right, search) catch reason {
       skipped.push(SkippedStretch { position, reason })
@@ -65,18 +118,43 @@ pub fn find_marks(left: [Int], right: [Int], search: Search) -> FoundMarks {
 }
 
 fn mark_of(stretch: [Int], right: [Int], search: Search) -> Mark fails SkipReason {
+  proved require is_ascending(right) and is_valid(search)
+  claim if succeeds { is_backed(result, stretch, right, search) }
+  claim if fails reason {
+    (reason == :weak and is_weak(stretch, right, search))
+      or (reason == :ambiguous and is_ambiguous(stretch, right, search))
+  }
+
   // The sort is stable, so equal differences stay in order of their left keys.
   var candidates = candidates_of(stretch, right, search)
   candidates.sort_by_int(candidate => candidate.difference)
+  prove are_candidates(candidates, stretch, right, search)
 
   half = stretch.size / 2
   best = best_window(candidates, stretch.size, search.width)
+  prove every window: i128 {
+    support(stretch, right, search, window)
+        == backing(candidates, stretch.size, window, search.width)
+      and is_no_better(window, best, candidates, stretch.size, search.width)
+  } by {
+    backing_is_support(candidates, stretch, right, search, window)
+  }
+
   if best.support <= half { fail :weak }
+  proof backing_is_support(
+    candidates,
+    stretch,
+    right,
+    search,
+    start_of(best, candidates, search.width),
+  )
+  prove is_best(stretch, right, search, start_of(best, candidates, search.width))
 
   // A window that holds only candidates from one side of the best can be slid clear of it, and
   // loses none of them.
   below = best_window(candidates[..best.start], stretch.size, search.width)
   above = best_window(candidates[best.end..], stretch.size, search.width)
+  proof rivals_are_on_one_side(candidates, stretch, right, search, best, below, above)
   if below.support > half or above.support > half { fail :ambiguous }
 
   middle = candidates[best.start + (best.end - best.start - 1) / 2]
@@ -85,10 +163,21 @@ fn mark_of(stretch: [Int], right: [Int], search: Search) -> Mark fails SkipReaso
 
 // The candidates of each item in turn.
 fn candidates_of(stretch: [Int], right: [Int], search: Search) -> List<Candidate> {
+  proved require is_ascending(right)
+  claim are_candidates(result, stretch, right, search)
+
   var candidates = List<Candidate>()
   for item, key in stretch {
+    invariant every candidate in candidates { is_candidate(candidate, stretch, right, search) }
+    invariant every done in 0..item { has_all_of(candidates, done, stretch[done], right, search) }
+
     first = right.partition_point(other => i128(other) - key < search.least)
-    for other in right[first..] {
+    for at in first..right.size {
+      invariant every candidate in candidates { is_candidate(candidate, stretch, right, search) }
+      invariant every done in 0..item { has_all_of(candidates, done, stretch[done], right, search) }
+      invariant has_all_of(candidates, item, key, right[..at], search)
+
+      other = right[at]
       if i128(other) - key > search.most { break }
       candidates.push(Candidate { item, difference: other - key })
     }
@@ -100,19 +189,53 @@ fn candidates_of(stretch: [Int], right: [Int], search: Search) -> List<Candidate
 // The lowest window that has the most support. Support only rises where a window's top reaches a
 // candidate, so those are the only windows to try.
 fn best_window(candidates: [Candidate], items: Size, width: Int) -> Window {
+  proved require is_by_difference(candidates) and width >= 0
+  proved require every candidate in candidates { candidate.item < items }
+  claim is_best_of(result, candidates, items, width)
+
   // An item supports the window for as long as its latest candidate is in it.
-  var latest = List.filled(items, -1), start: Size = 0, support = 0, best = Window {}
+  var latest = List.filled(items, -1), start: Size = 0, backers = 0, best = Window {}
   for at, top in candidates {
+    invariant latest.size == items and is_latest(latest, candidates, at) and start <= at
+    invariant backers == count_from(latest, start)
+    invariant start == 0
+      or (at > 0 and candidates[at - 1].difference - candidates[start - 1].difference > width)
+    invariant (best.support == 0 and best.end == 0)
+      or (best.support > 0 and best.end <= at and is_window(best, candidates, items, width))
+    invariant every window: i128 {
+      if at == candidates.size or window + width < candidates[at].difference {
+        is_no_better(window, best, candidates, items, width)
+      }
+    }
+
     while i128(top.difference) - candidates[start].difference > width {
-      if latest[candidates[start].item] == start { support -= 1 }
+      invariant start <= at and backers == count_from(latest, start)
+      invariant start == 0 or top.difference - candidates[start - 1].difference > width
+      decreases at - start
+
+      proof a_candidate_leaves(latest, candidates, start, at)
+      if latest[candidates[start].item] == start { backers -= 1 }
       start += 1
     }
 
-    if latest[top.item] < start { support += 1 }
+    if latest[top.item] < start { backers += 1 }
     latest[top.item] = at
+    prove is_latest(latest, candidates, at + 1) and backers == count_from(latest, start)
 
     is_complete = at + 1 == candidates.size or candidates[at + 1].difference > top.difference
-    if is_complete and support > best.support { best = Window { start, end: at + 1, support } }
+    prove every window: i128 {
+      if top.difference <= window + width
+          and (at + 1 == candidates.size or window + width < candidates[at + 1].difference) {
+        backing(candidates, items, window, width) <= backers
+      }
+    } by {
+      latest_gives_backing(latest, candidates, start, at + 1, window, width)
+    }
+
+    if is_complete and backers > best.support {
+      proof latest_gives_backing(latest, candidates, start, at + 1, top.difference - width, width)
+      best = Window { start, end: at + 1, support: backers }
+    }
   }
 
   best

@@ -1,0 +1,73 @@
+// The terms that the claims about finding marks are written in. None of this is compiled. A window
+// is named by its lowest difference, which is an i128 because it may be beyond an Int.
+import ./terms { Mark, Search }
+
+pub spec fn is_valid(search: Search) -> Bool {
+  search.least <= search.most and search.width >= 0 and search.stretch_size >= 1
+}
+
+pub spec fn stretch_count(items: Int, size: Int) -> Int {
+  if items == 0 or size < 1 { 0 } else { max(1, items / size) }
+}
+
+pub spec fn starts_a_stretch(position: Int, items: Int, size: Int) -> Bool {
+  size >= 1
+    and 0 <= position < items
+    and position % size == 0
+    and (position == 0 or position + size <= items)
+}
+
+// Leftovers join the last stretch.
+pub spec fn stretch_at(left: [Int], position: Int, size: Int) -> [Int] {
+  require starts_a_stretch(position, left.size, size)
+
+  if position + 2 * size > left.size { left[position..] } else { left[position..position + size] }
+}
+
+pub spec fn is_in_window(difference: Int, search: Search, window: Int) -> Bool {
+  search.least <= difference <= search.most and window <= difference <= window + search.width
+}
+
+pub spec fn has_candidate(key: Int, right: [Int], search: Search, window: Int) -> Bool {
+  any other in right { is_in_window(other - key, search, window) }
+}
+
+pub spec fn support(stretch: [Int], right: [Int], search: Search, window: Int) -> Int {
+  stretch.count(key => has_candidate(key, right, search, window))
+}
+
+pub spec fn is_weak(stretch: [Int], right: [Int], search: Search) -> Bool {
+  every window: i128 { 2 * support(stretch, right, search, window) <= stretch.size }
+}
+
+// It has the most support, which is more than half, and it's the lowest if several tie.
+pub spec fn is_best(stretch: [Int], right: [Int], search: Search, best: Int) -> Bool {
+  most = support(stretch, right, search, best)
+  2 * most > stretch.size and every window: i128 {
+    support(stretch, right, search, window) < most
+      or (support(stretch, right, search, window) == most and window >= best)
+  }
+}
+
+// A window that doesn't overlap this one has more than half too.
+pub spec fn has_rival(stretch: [Int], right: [Int], search: Search, best: Int) -> Bool {
+  any window: i128 {
+    (window + search.width < best or window > best + search.width)
+      and 2 * support(stretch, right, search, window) > stretch.size
+  }
+}
+
+pub spec fn is_ambiguous(stretch: [Int], right: [Int], search: Search) -> Bool {
+  any best: i128 {
+    is_best(stretch, right, search, best) and has_rival(stretch, right, search, best)
+  }
+}
+
+// The stretch is neither weak nor ambiguous, and the mark is a candidate in its best window.
+pub spec fn is_backed(mark: Mark, stretch: [Int], right: [Int], search: Search) -> Bool {
+  stretch.has(mark.left) and right.has(mark.right) and any best: i128 {
+    is_best(stretch, right, search, best)
+      and not has_rival(stretch, right, search, best)
+      and is_in_window(mark.right - mark.left, search, best)
+  }
+}

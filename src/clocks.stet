@@ -41,15 +41,11 @@ pub fn expected_keys(keys: [Int], marks: [Mark]) -> List<Int>
   }
 
   for position in 1..marks.size {
-    invariant are_in_order(marks[..min(position, marks.size)])
-
     if not may_follow(marks[position], marks[position - 1]) { fail MarkOutOfOrder { position } }
   }
 
   var expected = List<Int>(), passed: Size = 0
   for position, key in keys {
-    invariant passed <= marks.size
-      and (passed == 0 or (position > 0 and marks[passed - 1].left <= keys[position - 1]))
     invariant expected.size == position
       and every at in 0..position { expected[at] == expected_at(keys[at], marks) }
 

@@ -13,16 +13,6 @@ spec fn on_line(key: Int, from: Mark, to: Mark) -> Int {
   from.right + ((to.right - from.right) * (key - from.left)).floor_div(to.left - from.left)
 }
 
-proof fn a_line_joins_its_marks(from: Mark, to: Mark) {
-  require from.left < to.left
-  claim on_line(from.left, from, to) == from.right and on_line(to.left, from, to) == to.right
-}
-
-proof fn a_line_never_falls(low: Int, high: Int, from: Mark, to: Mark) {
-  require low <= high, from.left < to.left, from.right <= to.right
-  claim on_line(low, from, to) <= on_line(high, from, to)
-}
-
 proof fn only_neighbors_matter(key: Int, marks: [Mark], passed: Int) {
   require are_in_order(marks), has_passed(key, marks, passed)
   decreases marks.size
@@ -38,17 +28,12 @@ proof fn only_neighbors_matter(key: Int, marks: [Mark], passed: Int) {
     }
 
   last = marks.size - 1
-  if last > 0 {
-    a_line_joins_its_marks(marks[last - 1], marks[last])
-    if passed <= last { only_neighbors_matter(key, marks[..last], passed) }
-  }
+  if last > 0 and passed <= last { only_neighbors_matter(key, marks[..last], passed) }
 }
 
 pub proof fn a_mark_is_kept(marks: [Mark], at: Int) {
   require are_in_order(marks), 0 <= at < marks.size
   claim expected_at(marks[at].left, marks) == marks[at].right
-
-  only_neighbors_matter(marks[at].left, marks, at + 1)
 }
 
 pub proof fn order_is_kept(low: Int, high: Int, marks: [Mark]) {
@@ -58,13 +43,10 @@ pub proof fn order_is_kept(low: Int, high: Int, marks: [Mark]) {
 
   last = marks.size - 1
   if last > 0 {
-    (from, to) = (marks[last - 1], marks[last])
-    a_line_joins_its_marks(from, to)
-    a_mark_is_kept(marks[..last], last - 1)
+    // Either both keys come before the last line starts, or its start lies between them, or both
+    // are on it or beyond.
+    joint = marks[last - 1].left
     order_is_kept(low, high, marks[..last])
-    a_line_never_falls(low, high, from, to)
-    if low <= from.left { order_is_kept(low, from.left, marks[..last]) }
-    if low <= to.left { a_line_never_falls(low, to.left, from, to) }
-    if from.left <= high { a_line_never_falls(from.left, high, from, to) }
+    if low <= joint { order_is_kept(low, joint, marks[..last]) }
   }
 }

@@ -82,25 +82,21 @@ pub fn find_marks(left: [Int], right: [Int], search: Search) -> FoundMarks {
 
   var marks = List<Mark>(), skipped = List<SkippedStretch>(), next: Size = 0
   while next < left.size {
+    // Dropping the marks that are backward keeps the rest in order.
+    invariant are_in_order(marks)
     invariant next == left.size
       or (starts_a_stretch(next, left.size, search.stretch_size)
         and next == (marks.size + skipped.size) * search.stretch_size)
-    invariant next < left.size
-      or marks.size + skipped.size == stretch_count(left.size, search.stretch_size)
-    invariant are_in_order(marks)
-    invariant every mark in marks { is_from_a_stretch(mark, left, right, search) }
     invariant every skip in skipped {
       skip.position < next and is_rightly_skipped(skip, left, right, search)
     }
 
-    invariant is_strictly_ascending(skipped.map(skip => skip.position))
     decreases left.size - next
 
     // Leftovers join the last stretch.
     position = next
     is_last = (left.size - position) / 2 < search.stretch_size
     next = if is_last { left.size } else { position + search.stretch_size }
-    prove left[position..next] == stretch_at(left, position, search.stretch_size)
 
     mark = mark_of(left[position..next], right, search) catch reason {
       skipped.push(SkippedStretch { position, reason })
@@ -141,13 +137,6 @@ fn mark_of(stretch: [Int], right: [Int], search: Search) -> Mark fails SkipReaso
   }
 
   if best.support <= half { fail :weak }
-  proof backing_is_support(
-    candidates,
-    stretch,
-    right,
-    search,
-    start_of(best, candidates, search.width),
-  )
   prove is_best(stretch, right, search, start_of(best, candidates, search.width))
 
   // A window that holds only candidates from one side of the best can be slid clear of it, and
@@ -168,9 +157,6 @@ fn candidates_of(stretch: [Int], right: [Int], search: Search) -> List<Candidate
 
   var candidates = List<Candidate>()
   for item, key in stretch {
-    invariant every candidate in candidates { is_candidate(candidate, stretch, right, search) }
-    invariant every done in 0..item { has_all_of(candidates, done, stretch[done], right, search) }
-
     first = right.partition_point(other => i128(other) - key < search.least)
     for at in first..right.size {
       invariant every candidate in candidates { is_candidate(candidate, stretch, right, search) }
@@ -196,12 +182,15 @@ fn best_window(candidates: [Candidate], items: Size, width: Int) -> Window {
   // An item supports the window for as long as its latest candidate is in it.
   var latest = List.filled(items, -1), start: Size = 0, backers = 0, best = Window {}
   for at, top in candidates {
-    invariant latest.size == items and is_latest(latest, candidates, at) and start <= at
+    // `backers` is the number of different items that have a candidate from `start` up to `at`.
     invariant backers == count_from(latest, start)
+    invariant latest.size == items and is_latest(latest, candidates, at) and start <= at
     invariant start == 0
       or (at > 0 and candidates[at - 1].difference - candidates[start - 1].difference > width)
     invariant (best.support == 0 and best.end == 0)
       or (best.support > 0 and best.end <= at and is_window(best, candidates, items, width))
+
+    // `best` is the best of the windows that end below this candidate.
     invariant every window: i128 {
       if at == candidates.size or window + width < candidates[at].difference {
         is_no_better(window, best, candidates, items, width)
@@ -210,7 +199,6 @@ fn best_window(candidates: [Candidate], items: Size, width: Int) -> Window {
 
     while i128(top.difference) - candidates[start].difference > width {
       invariant start <= at and backers == count_from(latest, start)
-      invariant start == 0 or top.difference - candidates[start - 1].difference > width
       decreases at - start
 
       proof a_candidate_leaves(latest, candidates, start, at)

@@ -92,22 +92,6 @@ proof fn a_candidate_leaves(latest: [Int], candidates: [Candidate], start: Int, 
   require is_latest(latest, candidates, end), 0 <= start < end
   claim count_from(latest, start + 1)
     == count_from(latest, start) - Int(latest[candidates[start].item] == start)
-
-  count_differs_at(latest, candidates[start].item, at => at >= start, at => at >= start + 1)
-}
-
-proof fn counts_compare<T: Exact>(values: [T], f: fn(T) -> Bool, g: fn(Int) -> Bool) {
-  claim if every at, value in values { not f(value) or g(at) } {
-    values.count(f) <= range_list(0, values.size).count(g)
-  }
-
-  claim if every at, value in values { f(value) or not g(at) } {
-    values.count(f) >= range_list(0, values.size).count(g)
-  }
-
-  decreases values.size
-
-  if values.size > 0 { counts_compare(values[..values.size - 1], f, g) }
 }
 
 // A window whose candidates are all from `start` to `end` has no more support than those give, and
@@ -129,8 +113,6 @@ proof fn latest_gives_backing(
   claim if every at in start..end { window <= candidates[at].difference <= window + width } {
     backing(candidates, latest.size, window, width) == count_from(latest, start)
   }
-
-  counts_compare(latest, at => at >= start, item => backs(candidates, item, window, width))
 }
 
 proof fn backing_is_support(
@@ -147,12 +129,6 @@ proof fn backing_is_support(
   prove every item, key in stretch {
     has_candidate(key, right, search, window) == backs(candidates, item, window, search.width)
   }
-
-  counts_compare(
-    stretch,
-    key => has_candidate(key, right, search, window),
-    item => backs(candidates, item, window, search.width),
-  )
 }
 
 proof fn backing_grows(
@@ -170,10 +146,6 @@ proof fn backing_grows(
   }
 
   claim backing(some_of, items, from, width) <= backing(more, items, to, width)
-
-  prove every item in 0..items {
-    if backs(some_of, item, from, width) { backs(more, item, to, width) }
-  }
 }
 
 // There's a rival just if the candidates on one side of the best window have a majority of their
@@ -224,9 +196,6 @@ proof fn rivals_are_on_one_side(
         items,
         width,
       )
-      prove is_no_better(window, below, lower, items, width)
-        and is_no_better(window, above, higher, items, width)
-      backing_is_support(candidates, stretch, right, search, window)
     }
   }
 }

@@ -67,6 +67,66 @@ right abcdefghi
 median -1
 the left list is out of order: item 2 has a smaller key than the one before: 20, 4"
 
+echo "It can also use the calls for marks, and rely on pairing to accept those that were found"
+cat > src/main.stet <<'END'
+import you/nearpair { ExpectedKeyOutOfRange, Mark, MarkOutOfOrder, OutOfOrder, Search, Tolerance }
+
+must not panic
+must terminate
+
+unique type Ticket { ms: Int }
+data Line { text: Str }
+
+// Each index here, and each `never`, has to be proved from the package's claims.
+fn show_items(tickets: [Ticket], lines: [Line], search: Search) {
+  found = nearpair.find_marks_by(tickets, lines, item => item.ms, item => item.text.size, search)
+  for skip in found.skipped { Console.print("{skip.reason} {tickets[skip.position].ms}") }
+
+  pairing = nearpair.pair_by_with_marks(
+    tickets,
+    lines,
+    item => item.ms,
+    item => item.text.size,
+    Tolerance.either_way(1),
+    found.marks,
+  ) catch MarkOutOfOrder(_) { never }
+  for pair in pairing.pairs { Console.print("{tickets[pair.left].ms}-{lines[pair.right].text}") }
+  for at in pairing.unmatched_left { Console.print("left {tickets[at].ms}") }
+  for at in pairing.unmatched_right { Console.print("right {lines[at].text}") }
+}
+
+fn show_refusal(keys: [Int], marks: [Mark]) {
+  _ = nearpair.pair_keys_with_marks(keys, [], Tolerance.either_way(0), marks) catch problem {
+    match problem {
+      OutOfOrder(fall) => Console.print("key {keys[fall.position]}")
+      MarkOutOfOrder(bad) => Console.print("after mark {marks[bad.position - 1].left}")
+      ExpectedKeyOutOfRange(misfit) => Console.print("too far {keys[misfit.position]}")
+    }
+  }
+}
+
+fn main() {
+  numbers = Env.args().filter_map(arg => arg.to_int())
+  lines = [Line { text: "abc" }, Line { text: "abcdefghi" }]
+  search = Search { least: -105, most: -95, width: 0, stretch_size: 1 }
+  show_items(numbers.sorted().map(ms => Ticket { ms }), lines, search)
+  show_refusal(numbers, [])
+  show_refusal([], numbers.map(left => Mark { left, right: 0 }))
+  show_refusal(numbers.sorted(), [Mark { left: 200, right: Int.max_value() }])
+  _ = nearpair.find_marks(numbers.sorted(), [], search) catch _ { never }
+  Console.print("{nearpair.expected_key(numbers.size, []) catch _ { never }}")
+}
+END
+stet prove
+test "$(stet run -- 100 300 112)" = "weak 300
+100-abc
+112-abcdefghi
+left 300
+key 112
+after mark 300
+too far 300
+3"
+
 echo "Other programs can still pass key functions that may panic, keep state or use ports"
 cat > src/main.stet <<'END'
 import you/nearpair { Tolerance }

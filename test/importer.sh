@@ -14,14 +14,26 @@ echo "Adding it gives no warning about panics"
 stet add "$package" you/nearpair > "$work/added" 2>&1 || { cat "$work/added"; exit 1; }
 if grep panic "$work/added"; then exit 1; fi
 
-echo "README.md's example can be released by a program that has to prove its indexes"
-sed -n '/^```stet$/,/^```$/p' "$package/README.md" |
-  sed -e '/^```/d' -e '/^import /a\
-\
-must only panic explicitly' > src/main.stet
+use_readme_example() {
+  awk -v wanted="$1" '
+    /^```/ { inside = /stet/ && ++seen == wanted; next }
+    inside { print }
+    inside && /^import / { print "\nmust only panic explicitly" }
+  ' "$package/README.md" > src/main.stet
+}
+
+echo "README.md's examples can be released by a program that has to prove its indexes"
+use_readme_example 1
 stet prove
 test "$(stet run)" = "b-y 7
 a was lost"
+
+use_readme_example 2
+stet prove
+test "$(stet run)" = "250 is 651
+1000 is 1412
+[-1, 1, 0, 7, 0, 1]
+700 was lost"
 
 echo "A program that must never panic or hang can use every call, and all that they return"
 cat > src/main.stet <<'END'

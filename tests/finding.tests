@@ -175,3 +175,41 @@ test "found marks recover the true pairs of a clock that drifts 50 ppm for 5.5 h
   expect guess.skipped.is_empty()
   expect 1000 * true_pairs(left, right, pairing) >= 995 * on_both
 }
+
+// These are the limits that README.md warns of.
+test "a steady pulse gives a wrong mark, if the range misses its true difference of 30" {
+  pulse = List.filled_by(10, i => 100 * i)
+  search = Search { least: 100, most: 190, width: 2, stretch_size: 10 }
+  expect find_marks(pulse, pulse.map(key => key + 30), search) == found([(400, 530)])
+}
+
+fn irregular(count: Size, widest_gap: Int) -> List<Int> {
+  var rng = random.new(1), now = 0
+  List.filled_by(count, _ => {
+    now += 1 + rng.below(widest_gap)
+    now
+  })
+}
+
+test "crowded events are ambiguous, until the width is narrow enough" {
+  left = irregular(50, 20)
+  right = left.map(key => key + 30)
+  search = Search { least: 0, most: 100, width: 10, stretch_size: 50 }
+  expect find_marks(left, right, search) == found([], [(0, :ambiguous)])
+  expect find_marks(left, right, Search { ..search, width: 0 }) == found([(left[24], right[24])])
+}
+
+test "a stretch that has lost half of its partners is weak" {
+  left = irregular(50, 2000)
+  right = List.filled_by(25, i => left[2 * i] + 30)
+  search = Search { least: 0, most: 100, width: 10, stretch_size: 50 }
+  expect find_marks(left, right, search) == found([], [(0, :weak)])
+}
+
+test "partners that are always late are on both sides of the marks that are found" {
+  (left, right) = ([0, 100, 250, 450, 700], [10, 114, 262, 461, 713])
+  marks = find_marks(left, right, Search { least: 0, most: 30, width: 4, stretch_size: 5 }).marks
+  expect pair_keys_with_marks(left, right, Tolerance { early: 0, late: 30 }, marks).unmatched_left
+    == [0, 3]
+  expect pair_keys_with_marks(left, right, Tolerance.either_way(2), marks).unmatched_left == []
+}

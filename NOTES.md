@@ -31,4 +31,3 @@
 - Marks that break the order are refused even if no key needs them, as when a list is empty.
 - In finding, items that have the same key count separately, both as support and as candidates.
 - A window may reach beyond the least or the most difference, but it only ever holds candidates.
-- Each large test fails once it passes a minute.

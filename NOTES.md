@@ -1,13 +1,9 @@
 # Notes
 
 ## Open questions about the spec
-- **Which refusal wins, if finding marks has several reasons for one?** The ticket only ranks those
-  of pairing. We take them as it lists them: a least above the most, a negative width, a size below
-  1, and then the left list's order and the right's.
-- **What position does a single key's failure give, if its expected key doesn't fit?** We take the
-  key as a list of one, so it's 0.
-- **Is there a limit on memory?** None is given, so none is set. Finding holds all of one stretch's
-  candidates at once, so a long stretch with a very wide range of differences can run out.
+- **What if a found mark clashes with a known one,** so that the right keys would fall? The ticket
+  doesn't say. Rules 9 and 11 leave one way out: the found mark is dropped, whether the known one is
+  before or after it. We list its stretch as `:backward`, the nearest of today's reasons.
 
 ## Rules that must always hold
 1. No item is used twice, and pairs never cross in order.
@@ -20,8 +16,10 @@
 7. Lists that are in order always get an answer, however large their keys or the tolerance. With
    marks, they do unless a mark breaks the order or an expected key doesn't fit in an Int.
 8. Correcting the clock never reorders my items.
-9. Marks that were found are always in an order that pairing accepts.
+9. Marks that were found are always in an order that pairing accepts, along with any known ones.
 10. With marks, rules 1 to 6 hold, measured from the expected keys.
+11. Every known mark comes back, once and unchanged.
+12. With no known marks, finding's answer is exactly that of the calls that take none.
 
 ## Other rules
 - If both lists are out of order, the failure names the left one. It names the first key that falls.
@@ -31,3 +29,11 @@
 - Marks that break the order are refused even if no key needs them, as when a list is empty.
 - In finding, items that have the same key count separately, both as support and as candidates.
 - A window may reach beyond the least or the most difference, but it only ever holds candidates.
+- Finding refuses a bad search first: a least above the most, a negative width, and then a size
+  below 1. Then come the left list's order, the right's, and last the known marks'.
+- There's no limit on memory, so a long stretch with a very wide range of differences can run out.
+- Known and found marks come back as one list, by left key. A known mark needn't be at an item's
+  key, or within the search's least and most.
+- A stretch is covered if a known mark's left key is from its first key to its last, inclusive. It
+  gives no mark, and isn't listed as skipped. The others are cut and searched as with no known marks.
+- Known marks add time only in step with their number.

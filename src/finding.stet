@@ -74,6 +74,10 @@ pub spec fn is_from_a_stretch(mark: Mark, left: [Int], right: [Int], search: Sea
 
 pub fn find_marks(left: [Int], right: [Int], search: Search) -> FoundMarks {
   proved require is_ascending(right) and is_valid(search)
+
+  // `stet add` warns that the loop may not end, unless a plain `require` says this too.
+  require search.stretch_size >= 1
+
   claim are_in_order(result.marks)
   claim every mark in result.marks { is_from_a_stretch(mark, left, right, search) }
   claim every skip in result.skipped { is_rightly_skipped(skip, left, right, search) }

@@ -10,9 +10,9 @@ trap 'rm -rf "$work"' EXIT
 stet new "$work/user" tool empty
 cd "$work/user"
 
-echo "Adding it gives no warning about panics"
+echo "Adding it gives no warning about panics, or about loops that may not terminate"
 stet add "$package" you/nearpair > "$work/added" 2>&1 || { cat "$work/added"; exit 1; }
-if grep panic "$work/added"; then exit 1; fi
+if grep -e panic -e terminate "$work/added"; then exit 1; fi
 
 use_readme_example() {
   awk -v wanted="$1" '

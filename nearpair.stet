@@ -8,7 +8,7 @@ must not panic
 
 import ./src/clocks
 import ./src/finding { is_from_a_stretch, is_rightly_skipped }
-import ./src/finding_rules { is_valid, stretch_count }
+import ./src/finding_rules { is_valid, stretch_count, uncovered_count }
 import ./src/parts
 import ./src/rules {
   all_fit, are_in_order, expected_at, fits, has_earliest_items, is_first_break, is_first_misfit,
@@ -250,20 +250,99 @@ pub fn find_marks(left: [Int], right: [Int], search: Search) -> FoundMarks
 
   // Each mark is a candidate in the best window of a stretch that's neither weak nor ambiguous.
   claim if succeeds {
-    every mark in result.marks { is_from_a_stretch(mark, left, right, search) }
+    every mark in result.marks { is_from_a_stretch(mark, left, right, search, []) }
   }
 
   // There's a mark or a reason for each stretch, and the reasons are in order.
   claim if succeeds {
     result.marks.size + result.skipped.size == stretch_count(left.size, search.stretch_size)
       and is_strictly_ascending(result.skipped.map(skip => skip.position))
-      and every skip in result.skipped { is_rightly_skipped(skip, left, right, search) }
+      and every skip in result.skipped { is_rightly_skipped(skip, left, right, search, []) }
   }
 
   finding.check_search(search)
   check_order(left, :left)
   check_order(right, :right)
-  finding.find_marks(left, right, search)
+  finding.find_marks(left, right, search, [])
+}
+
+// The same as `find_marks_by`, but it keeps the marks that you know, and finds the rest. They come
+// back as one list, in an order that pairing accepts. A stretch isn't searched if a known mark's
+// left key is from its first key to its last, and a found mark that clashes with a known one is
+// dropped as `:backward`.
+pub fn find_marks_by_with_known<Left: Any, Right: Any>(
+  left: [Left],
+  right: [Right],
+  left_key: fn(Left) -> Int,
+  right_key: fn(Right) -> Int,
+  search: Search,
+  known: [Mark],
+) -> FoundMarks fails InvalidSearch | OutOfOrder | MarkOutOfOrder {
+  // The answer or refusal is that of `find_marks_with_known` for the items' keys.
+  spec left_keys = left.map(left_key)
+  spec right_keys = right.map(right_key)
+  claim succeeds
+    == (is_valid(search)
+      and is_ascending(left_keys)
+      and is_ascending(right_keys)
+      and are_in_order(known))
+  claim if succeeds {
+    result == find_marks_with_known(left_keys, right_keys, search, known)
+  }
+
+  claim if fails problem {
+    find_marks_with_known(left_keys, right_keys, search, known) fails problem
+  }
+
+  claim never panics
+  claim terminates
+
+  find_marks_with_known(left.map(left_key), right.map(right_key), search, known)
+}
+
+// The same as `find_marks_by_with_known`, for lists that are their own keys.
+pub fn find_marks_with_known(left: [Int], right: [Int], search: Search, known: [Mark]) -> FoundMarks
+    fails InvalidSearch | OutOfOrder | MarkOutOfOrder {
+  // It refuses what `find_marks` does, or else known marks that are out of order.
+  spec is_searchable = is_valid(search) and is_ascending(left) and is_ascending(right)
+  claim succeeds == (is_searchable and are_in_order(known))
+  claim if fails InvalidSearch(_) { not is_valid(search) }
+  claim if fails OutOfOrder { side, position } {
+    is_valid(search) and is_first_fall_of(left, right, side, position)
+  }
+
+  claim if fails MarkOutOfOrder { position } { is_searchable and is_first_break(known, position) }
+  claim never panics
+  claim terminates
+
+  // The marks are in an order that pairing accepts, and the known ones are all among them.
+  claim if succeeds { are_in_order(result.marks) }
+  claim if succeeds {
+    every mark in known { result.marks.has(mark) }
+  }
+
+  // Each of the others is a candidate in the best window of a stretch that isn't covered, weak or
+  // ambiguous.
+  claim if succeeds {
+    every mark in result.marks {
+      known.has(mark) or is_from_a_stretch(mark, left, right, search, known)
+    }
+  }
+
+  // There's a mark or a reason for each stretch that isn't covered, and the reasons are in order.
+  spec size = search.stretch_size
+  claim if succeeds {
+    result.marks.size - known.size + result.skipped.size
+        == uncovered_count(left, stretch_count(left.size, size), size, known)
+      and is_strictly_ascending(result.skipped.map(skip => skip.position))
+      and every skip in result.skipped { is_rightly_skipped(skip, left, right, search, known) }
+  }
+
+  finding.check_search(search)
+  check_order(left, :left)
+  check_order(right, :right)
+  clocks.check_marks(known)
+  finding.find_marks(left, right, search, known)
 }
 
 spec fn is_first_fall_of(left: [Int], right: [Int], side: Side, position: Int) -> Bool {

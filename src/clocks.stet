@@ -26,6 +26,15 @@ pub fn may_follow(mark: Mark, previous: Mark) -> Bool {
   mark.left > previous.left and mark.right >= previous.right
 }
 
+pub fn check_marks(marks: [Mark]) fails MarkOutOfOrder {
+  claim succeeds == are_in_order(marks)
+  claim if fails problem { is_first_break(marks, problem.position) }
+
+  for position in 1..marks.size {
+    if not may_follow(marks[position], marks[position - 1]) { fail MarkOutOfOrder { position } }
+  }
+}
+
 // Returns the expected key for each of `keys`, which are in order, in one pass over both lists.
 pub fn expected_keys(keys: [Int], marks: [Mark]) -> List<Int>
     fails MarkOutOfOrder | ExpectedKeyOutOfRange {
@@ -40,9 +49,7 @@ pub fn expected_keys(keys: [Int], marks: [Mark]) -> List<Int>
     result == keys.map(key => expected_at(key, marks)) and is_ascending(result)
   }
 
-  for position in 1..marks.size {
-    if not may_follow(marks[position], marks[position - 1]) { fail MarkOutOfOrder { position } }
-  }
+  check_marks(marks)
 
   var expected = List<Int>(), passed: Size = 0
   for position, key in keys {

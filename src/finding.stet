@@ -4,8 +4,8 @@ part finding_proof
 
 import ./clocks
 import ./finding_rules {
-  has_candidate, has_rival, is_ambiguous, is_backed, is_best, is_valid, is_weak, starts_a_stretch,
-  stretch_at, stretch_count, support,
+  has_candidate, has_rival, is_ambiguous, is_backed, is_best, is_covered, is_valid, is_weak,
+  starts_a_stretch, stretch_at, stretch_count, support, uncovered_count,
 }
 import ./rules { are_in_order, is_ascending, is_strictly_ascending }
 import ./terms { Mark, Search }
@@ -27,13 +27,14 @@ pub type SkipReason =
   | weak
   // Another window has too, and it doesn't overlap the best one.
   | ambiguous
-  // Its mark may not follow the last one that was kept.
+  // Its mark may not follow the last one that was kept, or the next known mark may not follow it.
   | backward
 
 // A stretch that gave no mark, by the position of its first item in the left list.
 pub data SkippedStretch { position: Size, reason: SkipReason }
 
-// Each stretch is in one of these lists, and both are in order.
+// Each stretch is in one of these lists, unless a known mark covers it. Both are in order, and
+// `marks` has the known ones too.
 pub data FoundMarks { marks: List<Mark>, skipped: List<SkippedStretch> }
 
 // A position in a stretch, and a right key minus the key there.
@@ -48,15 +49,17 @@ pub fn check_search(search: Search) fails InvalidSearch {
   if search.stretch_size < 1 { fail :size_below_one }
 }
 
-// The skipped stretch is a real one, and it's weak or ambiguous if that's the reason given. One
-// that's backward is neither.
+// The skipped stretch is a real one that isn't covered, and it's weak or ambiguous if that's the
+// reason given. One that's backward is neither.
 pub spec fn is_rightly_skipped(
   skip: SkippedStretch,
   left: [Int],
   right: [Int],
   search: Search,
+  known: [Mark],
 ) -> Bool {
   if not starts_a_stretch(skip.position, left.size, search.stretch_size) { return false }
+  if is_covered(left, skip.position, search.stretch_size, known) { return false }
   stretch = stretch_at(left, skip.position, search.stretch_size)
   match skip.reason {
     :weak => is_weak(stretch, right, search)
@@ -65,34 +68,49 @@ pub spec fn is_rightly_skipped(
   }
 }
 
-pub spec fn is_from_a_stretch(mark: Mark, left: [Int], right: [Int], search: Search) -> Bool {
+pub spec fn is_from_a_stretch(
+  mark: Mark,
+  left: [Int],
+  right: [Int],
+  search: Search,
+  known: [Mark],
+) -> Bool {
   any position in 0..left.size {
     starts_a_stretch(position, left.size, search.stretch_size)
+      and not is_covered(left, position, search.stretch_size, known)
       and is_backed(mark, stretch_at(left, position, search.stretch_size), right, search)
   }
 }
 
-pub fn find_marks(left: [Int], right: [Int], search: Search) -> FoundMarks {
-  proved require is_ascending(right) and is_valid(search)
+pub fn find_marks(left: [Int], right: [Int], search: Search, known: [Mark]) -> FoundMarks {
+  proved require is_ascending(left) and is_ascending(right)
+  proved require is_valid(search) and are_in_order(known)
 
   // `stet add` warns that the loop may not end, unless a plain `require` says this too.
   require search.stretch_size >= 1
 
   claim are_in_order(result.marks)
-  claim every mark in result.marks { is_from_a_stretch(mark, left, right, search) }
-  claim every skip in result.skipped { is_rightly_skipped(skip, left, right, search) }
-  claim is_strictly_ascending(result.skipped.map(skip => skip.position))
-  claim result.marks.size + result.skipped.size == stretch_count(left.size, search.stretch_size)
+  claim every mark in known { result.marks.has(mark) }
+  claim every mark in result.marks {
+    known.has(mark) or is_from_a_stretch(mark, left, right, search, known)
+  }
 
-  var marks = List<Mark>(), skipped = List<SkippedStretch>(), next: Size = 0
+  claim every skip in result.skipped { is_rightly_skipped(skip, left, right, search, known) }
+  claim is_strictly_ascending(result.skipped.map(skip => skip.position))
+  spec size = search.stretch_size
+  claim result.marks.size - known.size + result.skipped.size
+    == uncovered_count(left, stretch_count(left.size, size), size, known)
+
+  // `passed` is how many of the known marks are in `marks`.
+  var marks = List<Mark>(), skipped = List<SkippedStretch>(), next: Size = 0, passed: Size = 0
+  spec var done = 0
   while next < left.size {
     // Dropping the marks that are backward keeps the rest in order.
-    invariant are_in_order(marks)
-    invariant next == left.size
-      or (starts_a_stretch(next, left.size, search.stretch_size)
-        and next == (marks.size + skipped.size) * search.stretch_size)
+    invariant passed <= known.size and are_in_order(marks + known[passed..])
+    invariant next == left.size or (starts_a_stretch(next, left.size, size) and next == done * size)
+    invariant marks.size - passed + skipped.size == uncovered_count(left, done, size, known)
     invariant every skip in skipped {
-      skip.position < next and is_rightly_skipped(skip, left, right, search)
+      skip.position < next and is_rightly_skipped(skip, left, right, search, known)
     }
 
     decreases left.size - next
@@ -101,19 +119,31 @@ pub fn find_marks(left: [Int], right: [Int], search: Search) -> FoundMarks {
     position = next
     is_last = (left.size - position) / 2 < search.stretch_size
     next = if is_last { left.size } else { position + search.stretch_size }
+    spec done += 1
+
+    // A known mark at this stretch's last key stays ahead, since it may cover the next one too.
+    while passed < known.size and known[passed].left < left[position] {
+      marks.push(known[passed])
+      passed += 1
+    }
+
+    if known.get(passed) is some(ahead) and ahead.left <= left[next - 1] { continue }
 
     mark = mark_of(left[position..next], right, search) catch reason {
       skipped.push(SkippedStretch { position, reason })
       continue
     }
 
-    if marks.last() is some(previous) and not clocks.may_follow(mark, previous) {
+    // A found mark gives way to the known ones on both sides of it.
+    if (marks.last() is some(previous) and not clocks.may_follow(mark, previous))
+        or (known.get(passed) is some(ahead) and not clocks.may_follow(ahead, mark)) {
       skipped.push(SkippedStretch { position, reason: :backward })
     } else {
       marks.push(mark)
     }
   }
 
+  marks.extend(known[passed..])
   FoundMarks { marks, skipped }
 }
 

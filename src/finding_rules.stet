@@ -24,6 +24,18 @@ pub spec fn stretch_at(left: [Int], position: Int, size: Int) -> [Int] {
   if position + 2 * size > left.size { left[position..] } else { left[position..position + size] }
 }
 
+// A known mark's left key is from the stretch's first key to its last.
+pub spec fn is_covered(left: [Int], position: Int, size: Int, known: [Mark]) -> Bool {
+  if not starts_a_stretch(position, left.size, size) { return false }
+  stretch = stretch_at(left, position, size)
+  any mark in known { stretch[0] <= mark.left <= stretch[stretch.size - 1] }
+}
+
+// How many of the first `count` stretches aren't covered.
+pub spec fn uncovered_count(left: [Int], count: Int, size: Int, known: [Mark]) -> Int {
+  range_list(0, count).count(number => not is_covered(left, number * size, size, known))
+}
+
 pub spec fn is_in_window(difference: Int, search: Search, window: Int) -> Bool {
   search.least <= difference <= search.most and window <= difference <= window + search.width
 }

@@ -1,6 +1,7 @@
-// Compares finding marks with a slow, plain version that's written from the ticket's words.
+// Compares finding marks with a slow, plain version that's written from the tickets' words.
 import nearpair {
-  FoundMarks, Mark, Search, SkipReason, SkippedStretch, Tolerance, find_marks, pair_keys_with_marks,
+  FoundMarks, Mark, MarkOutOfOrder, Search, SkipReason, SkippedStretch, Tolerance, find_marks,
+  find_marks_with_known, pair_keys_with_marks,
 }
 import random
 
@@ -51,8 +52,10 @@ fn model_mark(stretch: [Int], right: [Int], search: Search) -> Mark fails SkipRe
   chosen[if chosen.size % 2 == 1 { chosen.size / 2 } else { chosen.size / 2 - 1 }].mark
 }
 
-fn model_find(left: [Int], right: [Int], search: Search) -> FoundMarks {
-  var found = FoundMarks { marks: [], skipped: [] }
+fn is_before(a: Mark, b: Mark) -> Bool { a.left < b.left and a.right <= b.right }
+
+fn model_find(left: [Int], right: [Int], search: Search, known: [Mark] = []) -> FoundMarks {
+  var found = FoundMarks { marks: copy known, skipped: [] }
   count = if left.is_empty() { 0 } else { max(1, left.size / search.stretch_size) }
   for number in 0..count {
     position = number * search.stretch_size
@@ -62,18 +65,23 @@ fn model_find(left: [Int], right: [Int], search: Search) -> FoundMarks {
       left[position..][..search.stretch_size]
     }
 
+    if known.any(mark => stretch[0] <= mark.left <= stretch[stretch.size - 1]) { continue }
+
     mark = model_mark(stretch, right, search) catch reason {
       found.skipped.push(SkippedStretch { position, reason })
       continue
     }
 
-    if found.marks.all(kept => kept.left < mark.left and kept.right <= mark.right) {
+    if found.marks.all(
+      kept => is_before(kept, mark) or (known.has(kept) and is_before(mark, kept))
+    ) {
       found.marks.push(mark)
     } else {
       found.skipped.push(SkippedStretch { position, reason: :backward })
     }
   }
 
+  found.marks.sort_by(mark => mark.left)
   found
 }
 
@@ -81,6 +89,7 @@ fn check_against_model(left: [Int], right: [Int], search: Search) {
   found = find_marks(left, right, search)
   expect found == model_find(left, right, search)
   expect pair_keys_with_marks([], [], Tolerance.either_way(0), found.marks) succeeds
+  expect find_marks_with_known(left, right, search, []) == found
 }
 
 test "any keys give the model's marks, unless the search is refused" (
@@ -129,5 +138,51 @@ test "crowded lists give the model's marks" (seed: u64) {
       width: rng.below(8),
       stretch_size: 1 + rng.below(9),
     })
+  }
+}
+
+// Marks in an order that pairing accepts, from as many of these keys as that allows.
+fn marks_from(left: [Int], right: [Int]) -> List<Mark> {
+  var lefts = left.sorted()
+  lefts.dedup()
+  rights = right.sorted()
+  List.filled_by(min(lefts.size, rights.size), at => Mark { left: lefts[at], right: rights[at] })
+}
+
+fn check_with_known(left: [Int], right: [Int], search: Search, known: [Mark]) {
+  found = find_marks_with_known(left, right, search, known)
+  expect found == model_find(left, right, search, known)
+  expect pair_keys_with_marks([], [], Tolerance.either_way(0), found.marks) succeeds
+  expect found.marks.filter(mark => known.has(mark)) == known
+}
+
+test "any known marks give the model's answer, unless pairing would refuse them" (
+  left: List<Int>,
+  right: List<Int>,
+  any_marks: List<Mark>,
+) {
+  search = Search { least: Int.min_value(), most: Int.max_value(), width: 3, stretch_size: 2 }
+  known = each(any_marks, marks_from(any_marks.map(m => m.left), any_marks.map(m => m.right)))
+  _ = pair_keys_with_marks([], [], Tolerance.either_way(0), known) catch MarkOutOfOrder(problem) {
+    expect find_marks_with_known(left.sorted(), right.sorted(), search, known) fails MarkOutOfOrder(
+      ours
+    ) and ours == problem
+    return
+  }
+
+  check_with_known(left.sorted(), right.sorted(), search, known)
+}
+
+test "known marks that are close to the found ones give the model's answer" (seed: u64) {
+  var rng = random.new(seed)
+  for _ in 0..10 {
+    // Most items have a partner, so most stretches find a mark that a known one could clash with.
+    span = 1 + rng.below(100)
+    left = List.filled_by(rng.below(20), _ => rng.below(span)).sorted()
+    right = left.filter_map(key => if rng.below(6) > 0 { key + 5 + rng.below(2) } else { none })
+    lefts = List.filled_by(rng.below(6), _ => rng.below(span + 6) - 3)
+    known = marks_from(lefts, lefts.map(key => key + rng.below(31) - 10))
+    search = Search { least: 4, most: 6 + rng.below(4), width: 2, stretch_size: 1 + rng.below(4) }
+    check_with_known(left, right.sorted(), search, known)
   }
 }

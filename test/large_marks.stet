@@ -38,6 +38,24 @@ fn check_finding(shape: Str, left: [Int], right: [Int], search: Search, expected
   })
 }
 
+fn check_known(
+  shape: Str,
+  left: [Int],
+  right: [Int],
+  search: Search,
+  known: [Mark],
+  expected: FoundMarks,
+) {
+  within_a_minute(shape, () => {
+    start = Clock.monotonic()
+    found = nearpair.find_marks_with_known(left, right, search, known)
+    Console.print("{shape}: {found.marks.size} marks in {Clock.monotonic() - start}")
+
+    by_keys = nearpair.find_marks_by_with_known(left, right, key => key, key => key, search, known)
+    if found != expected or by_keys != expected { fail WrongAnswer { shape } }
+  })
+}
+
 fn check_pairings(size: Size) {
   tens = List.filled_by(size, i => 10 * i)
   check_pairing("no marks", tens, [], tens)
@@ -111,9 +129,39 @@ fn check_findings(size: Size) {
   })
 }
 
+// There's a known mark for each item, and a stretch for each too.
+fn check_known_marks(size: Size) {
+  left = List.filled_by(size, i => 10 * i)
+  right = left.map(key => key + 3)
+  singly = Search { least: 0, most: 9, width: 0, stretch_size: 1 }
+
+  between = left.map(key => Mark { left: key + 5, right: key + 8 })
+  both = List.filled_by(2 * size, i => Mark { left: 5 * i, right: 5 * i + 3 })
+  check_known("known marks between the items", left, right, singly, between, FoundMarks {
+    marks: both,
+    skipped: [],
+  })
+
+  // They're all after the last item, and their right keys are before the first.
+  clashing = left.map(key => Mark { left: key + 10 * size, right: 0 })
+  check_known("known marks that clash with all", left, right, singly, clashing, FoundMarks {
+    marks: clashing,
+    skipped: all_skipped(size, singly, :backward),
+  })
+
+  // Every item is a candidate of every other, so searching these stretches would take hours.
+  covering = left.map(key => Mark { left: key, right: key + 4 })
+  widest = Search { ..singly, least: -10 * size, most: 10 * size }
+  check_known("known marks that cover all", left, right, widest, covering, FoundMarks {
+    marks: covering,
+    skipped: [],
+  })
+}
+
 fn main() {
   size = if Env.args() is [arg] { arg.to_int() else panic("expected a size") } else { 1_000_000 }
   if size < 50 or size % 50 != 0 { panic("expected a multiple of 50") }
   check_pairings(size)
   check_findings(size)
+  check_known_marks(size)
 }

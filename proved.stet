@@ -2,7 +2,8 @@
 // This file is only here for its proofs.
 import ./nearpair {
   FoundMarks, Mark, MarkOutOfOrder, Pair, Pairing, Search, Tolerance, expected_key, find_marks,
-  find_marks_by, pair_by, pair_by_with_marks, pair_keys, pair_keys_with_marks,
+  find_marks_by, find_marks_by_with_known, find_marks_with_known, pair_by, pair_by_with_marks,
+  pair_keys, pair_keys_with_marks,
 }
 import ./src/clocks
 import ./src/rules
@@ -154,6 +155,46 @@ pub proof fn found_marks_are_accepted(
   }
 }
 
+// Nor does it refuse them when some were known, however badly those fit the lists.
+pub proof fn known_and_found_marks_are_accepted(
+  left: [Int],
+  right: [Int],
+  search: Search,
+  known: [Mark],
+  tolerance: Tolerance,
+) {
+  claim if find_marks_with_known(left, right, search, known) returns found {
+    not (pair_keys_with_marks(left, right, tolerance, found.marks) fails MarkOutOfOrder { .. })
+  }
+}
+
+// A known mark comes back just once, and no guess can change where its moment is expected.
+pub proof fn a_known_mark_is_never_overruled(
+  left: [Int],
+  right: [Int],
+  search: Search,
+  known: [Mark],
+  mine: Mark,
+) {
+  require known.has(mine)
+  claim if find_marks_with_known(left, right, search, known) returns found {
+    found.marks.count(mark => mark == mine) == 1
+      and expected_key(mine.left, found.marks) == mine.right
+  }
+
+  if find_marks_with_known(left, right, search, known) returns found
+      and found.marks.find(mine) is some(at) {
+    a_mark_is_expected_at_itself(found.marks, at)
+  }
+}
+
+// Without known marks, nothing changes.
+pub proof fn no_known_marks_find_as_before(left: [Int], right: [Int], search: Search) {
+  claim if find_marks(left, right, search) returns found {
+    find_marks_with_known(left, right, search, []) == found
+  }
+}
+
 // These two types stand for a user's.
 pub data Sent { label: Text, ms: Int }
 pub data Heard { samples: List<u8> }
@@ -218,6 +259,25 @@ pub fn find_marks_by_any_keys(
   find_marks_by(sent, heard, sent_key, heard_key, search)
 }
 
+pub fn find_marks_by_any_keys_with_known(
+  sent: [Sent],
+  heard: [Heard],
+  sent_key: fn(Sent) -> Int,
+  heard_key: fn(Heard) -> Int,
+  search: Search,
+  known: [Mark],
+) -> FoundMarks {
+  // No mark is made up: it's one of the user's own, or has the keys of two of their items.
+  claim if succeeds {
+    every mark in result.marks {
+      known.has(mark)
+        or (sent.map(sent_key).has(mark.left) and heard.map(heard_key).has(mark.right))
+    }
+  }
+
+  find_marks_by_with_known(sent, heard, sent_key, heard_key, search, known)
+}
+
 // Each item's key is asked for once and in order, on both sides, even if the lists are then
 // refused.
 pub fn items_asked_for(left: [Int], right: [Int], tolerance: Tolerance) -> (List<Int>, List<Int>) {
@@ -268,6 +328,26 @@ pub fn items_asked_for_in_finding(
     item => noted(item, edit asked_left),
     item => noted(item, edit asked_right),
     search,
+  ) catch _ {}
+  (asked_left, asked_right)
+}
+
+pub fn items_asked_for_with_known_marks(
+  left: [Int],
+  right: [Int],
+  search: Search,
+  known: [Mark],
+) -> (List<Int>, List<Int>) {
+  claim result.0 == left and result.1 == right
+
+  var asked_left = List<Int>(), asked_right = List<Int>()
+  _ = find_marks_by_with_known(
+    left,
+    right,
+    item => noted(item, edit asked_left),
+    item => noted(item, edit asked_right),
+    search,
+    known,
   ) catch _ {}
   (asked_left, asked_right)
 }

@@ -107,6 +107,7 @@ pub fn find_marks(left: [Int], right: [Int], search: Search, known: [Mark]) -> F
   while next < left.size {
     // Dropping the marks that are backward keeps the rest in order.
     invariant passed <= known.size and are_in_order(marks + known[passed..])
+    invariant passed == 0 or next == left.size or known[passed - 1].left < left[next]
     invariant next == left.size or (starts_a_stretch(next, left.size, size) and next == done * size)
     invariant marks.size - passed + skipped.size == uncovered_count(left, done, size, known)
     invariant every skip in skipped {
@@ -123,10 +124,14 @@ pub fn find_marks(left: [Int], right: [Int], search: Search, known: [Mark]) -> F
 
     // A known mark at this stretch's last key stays ahead, since it may cover the next one too.
     while passed < known.size and known[passed].left < left[position] {
+      invariant passed == 0 or known[passed - 1].left < left[position]
+
       marks.push(known[passed])
       passed += 1
     }
 
+    prove is_covered(left, position, size, known)
+      == (passed < known.size and known[passed].left <= left[next - 1])
     if known.get(passed) is some(ahead) and ahead.left <= left[next - 1] { continue }
 
     mark = mark_of(left[position..next], right, search) catch reason {

@@ -139,6 +139,50 @@ after mark 300
 too far 300
 3"
 
+echo "It can give known marks, and rely on pairing to accept the list that comes back"
+cat > src/main.stet <<'END'
+import you/nearpair { Mark, MarkOutOfOrder, Search, Tolerance }
+
+must not panic
+must terminate
+
+unique type Ticket { ms: Int }
+data Line { text: Str }
+
+// Each index here, and each `never`, has to be proved from the package's claims.
+fn show_items(tickets: [Ticket], lines: [Line], search: Search, known: [Mark]) {
+  found = nearpair.find_marks_by_with_known(
+    tickets,
+    lines,
+    item => item.ms,
+    item => item.text.size,
+    search,
+    known,
+  ) catch MarkOutOfOrder(bad) {
+    Console.print("after mark {known[bad.position - 1].left}")
+    return
+  }
+
+  for skip in found.skipped { Console.print("{skip.reason} {tickets[skip.position].ms}") }
+  for mark in known { Console.print("{mark.left} is mark {found.marks.find(mark) else never}") }
+  _ = nearpair.expected_key(0, found.marks) catch MarkOutOfOrder(_) { never }
+}
+
+fn main() {
+  numbers = Env.args().filter_map(arg => arg.to_int())
+  tickets = numbers.sorted().map(ms => Ticket { ms })
+  lines = [Line { text: "abc" }, Line { text: "abcdefghi" }]
+  search = Search { least: -105, most: -95, width: 0, stretch_size: 1 }
+  show_items(tickets, lines, search, [Mark { left: 300, right: 8 }])
+  show_items(tickets, lines, search, numbers.map(left => Mark { left, right: 0 }))
+  _ = nearpair.find_marks_with_known(numbers.sorted(), [], search, []) catch _ { never }
+}
+END
+stet prove
+test "$(stet run -- 100 300 112)" = "backward 112
+300 is mark 1
+after mark 300"
+
 echo "Other programs can still pass key functions that may panic, keep state or use ports"
 cat > src/main.stet <<'END'
 import you/nearpair { Tolerance }

@@ -196,7 +196,15 @@ fn candidates_of(stretch: [Int], right: [Int], search: Search) -> List<Candidate
 
   var candidates = List<Candidate>()
   for item, key in stretch {
-    first = right.partition_point(other => i128(other) - key < search.least)
+    // Most of finding's time goes to this search, which is quicker in Ints than in i128s.
+    first = if key.checked_add(search.least) is some(lowest) {
+      right.partition_point(other => other < lowest)
+    } else if search.least < 0 {
+      0
+    } else {
+      right.size
+    }
+
     for at in first..right.size {
       invariant every candidate in candidates { is_candidate(candidate, stretch, right, search) }
       invariant every done in 0..item { has_all_of(candidates, done, stretch[done], right, search) }

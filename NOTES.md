@@ -29,11 +29,6 @@
 - Marks that break the order are refused even if no key needs them, as when a list is empty.
 - In finding, items that have the same key count separately, both as support and as candidates.
 - A window may reach beyond the least or the most difference, but it only ever holds candidates.
-- Finding refuses a bad search first: a least above the most, a negative width, and then a size
-  below 1. Then come the left list's order, the right's, and last the known marks'.
+- If a search is bad in several ways, the failure names a least above the most, or else a negative
+  width, or else a size below 1.
 - There's no limit on memory, so a long stretch with a very wide range of differences can run out.
-- Known and found marks come back as one list, by left key. A known mark needn't be at an item's
-  key, or within the search's least and most.
-- A stretch is covered if a known mark's left key is from its first key to its last, inclusive. It
-  gives no mark, and isn't listed as skipped. The others are cut and searched as with no known marks.
-- Known marks add time only in step with their number.

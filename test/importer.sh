@@ -35,6 +35,10 @@ test "$(stet run)" = "250 is 651
 [-1, 1, 0, 7, 0, 1]
 700 was lost"
 
+use_readme_example 3
+stet prove
+test "$(stet run)" = "[-50, 250, 1350]"
+
 echo "A program that must never panic or hang can use every call, and all that they return"
 cat > src/main.stet <<'END'
 import you/nearpair { Distance, Tolerance }

@@ -73,6 +73,21 @@ test "a mark that may not follow the last one kept is dropped" {
   }) == found([(0, 50)], [(2, :backward)])
 }
 
+test "one wrong mark doesn't throw out the good ones after it" {
+  left = [0, 11, 30, 100, 150, 220, 300, 390, 500]
+  right = [105, 155, 225, 305, 395, 505, 900, 911, 930]
+  search = Search { least: 0, most: 1000, width: 0, stretch_size: 3 }
+  guess = find_marks(left, right, search)
+  expect guess == found([(150, 155), (390, 395)], [(0, :backward)])
+
+  pairing = pair_keys_with_marks(left, right, Tolerance.either_way(5), guess.marks)
+  expect pairing.pairs.map(pair => (Int(pair.left), Int(pair.right), pair.offset))
+    == [(3, 0, 0), (4, 1, 0), (5, 2, 0), (6, 3, 0), (7, 4, 0), (8, 5, 0)]
+
+  // Against just one good mark it's a tie, which goes to the earlier stretch.
+  expect find_marks(left[..6], right, search) == found([(11, 911)], [(3, :backward)])
+}
+
 test "leftovers join the last stretch, a short list is one stretch, and an empty one has none" {
   (count, starts) =
     each((0, List<Size>()), (1, [0]), (5, [0]), (6, [0, 3]), (8, [0, 3]), (9, [0, 3, 6]))
@@ -189,6 +204,26 @@ fn irregular(count: Size, widest_gap: Int) -> List<Int> {
     now += 1 + rng.below(widest_gap)
     now
   })
+}
+
+test "a passage that's played twice, and missed the first time, only costs its own mark" {
+  // Events 100 to 149 are played again as 1,800 to 1,849.
+  times = irregular(2000, 2000)
+  var left = List<Heard>(), ms = 0
+  for event in 0..2000 {
+    played = if 1800 <= event < 1850 { event - 1700 } else { event }
+    ms += times[played] - (times.get(played - 1) else 0)
+    left.push(Heard { event, ms })
+  }
+
+  right = (left[..100] + left[150..]).map(heard => Heard { ..heard, ms: heard.ms + 300 })
+  (left_keys, right_keys) = (left.map(heard => heard.ms), right.map(heard => heard.ms))
+  search = Search { least: -3_600_000, most: 3_600_000, width: 0, stretch_size: 50 }
+  guess = find_marks(left_keys, right_keys, search)
+  expect guess.skipped == [SkippedStretch { position: 100, reason: :backward }]
+
+  pairing = pair_keys_with_marks(left_keys, right_keys, Tolerance.either_way(20), guess.marks)
+  expect true_pairs(left, right, pairing) == right.size
 }
 
 test "crowded events are ambiguous, until the width is narrow enough" {

@@ -90,6 +90,17 @@ test "a mark that's dropped, or whose stretch is covered, doesn't hold back the 
   expect find_marks_with_known(left, right, search, marks([(5, 30)])) == found([(5, 30), (20, 45)])
 }
 
+test "a mark that clashes with a known one takes no part in choosing among the rest" {
+  left = [0, 11, 30, 100, 150, 220, 300, 390, 500, 520, 545, 580]
+  right = [105, 155, 225, 305, 395, 505, 525, 550, 585, 900, 911, 930]
+  search = Search { least: 0, most: 1000, width: 0, stretch_size: 3 }
+  known = marks([(-10, 200)])
+  expect find_marks_with_known(left[..9], right[..6] + right[9..], search, known)
+    == found([(-10, 200), (11, 911)], [(3, :backward), (6, :backward)])
+  expect find_marks_with_known(left, right, search, known)
+    == found([(-10, 200), (390, 395), (545, 550)], [(0, :backward), (3, :backward)])
+}
+
 test "known marks can be as large as an Int" {
   expect knowing([(lowest, lowest), (highest, highest)])
     == found([(lowest, lowest), (250, 651), (1000, 1412), (highest, highest)])

@@ -54,8 +54,27 @@ fn model_mark(stretch: [Int], right: [Int], search: Search) -> Mark fails SkipRe
 
 fn is_before(a: Mark, b: Mark) -> Bool { a.left < b.left and a.right <= b.right }
 
+fn clash(a: Mark, b: Mark) -> Bool { not is_before(a, b) and not is_before(b, a) }
+
+data Given { position: Size, mark: Mark }
+
+// The longest choice, and of those, the one whose stretches come first.
+fn best_of(choices: [List<Given>]) -> List<Given> {
+  choices.min_by(choice => (-choice.size, choice.map(each => each.position))) else []
+}
+
+fn model_choice(given: [Given]) -> List<Given> {
+  // The best choice that starts with each of the later marks.
+  var choices = List<List<Given>>()
+  for first in reverse given {
+    choices.push([first] + best_of(choices.filter(rest => is_before(first.mark, rest[0].mark))))
+  }
+
+  best_of(choices)
+}
+
 fn model_find(left: [Int], right: [Int], search: Search, known: [Mark] = []) -> FoundMarks {
-  var found = FoundMarks { marks: copy known, skipped: [] }
+  var given = List<Given>(), skipped = List<SkippedStretch>()
   count = if left.is_empty() { 0 } else { max(1, left.size / search.stretch_size) }
   for number in 0..count {
     position = number * search.stretch_size
@@ -68,21 +87,26 @@ fn model_find(left: [Int], right: [Int], search: Search, known: [Mark] = []) -> 
     if known.any(mark => stretch[0] <= mark.left <= stretch[stretch.size - 1]) { continue }
 
     mark = model_mark(stretch, right, search) catch reason {
-      found.skipped.push(SkippedStretch { position, reason })
+      skipped.push(SkippedStretch { position, reason })
       continue
     }
 
-    if found.marks.all(
-      kept => is_before(kept, mark) or (known.has(kept) and is_before(mark, kept))
-    ) {
-      found.marks.push(mark)
+    if known.any(mine => clash(mine, mark)) {
+      skipped.push(SkippedStretch { position, reason: :backward })
     } else {
-      found.skipped.push(SkippedStretch { position, reason: :backward })
+      given.push(Given { position, mark })
     }
   }
 
-  found.marks.sort_by(mark => mark.left)
-  found
+  kept = model_choice(given)
+  for dropped in given.filter(each => not kept.has(each)) {
+    skipped.push(SkippedStretch { position: dropped.position, reason: :backward })
+  }
+
+  FoundMarks {
+    marks: (known + kept.map(each => each.mark)).sorted_by(mark => mark.left),
+    skipped: skipped.sorted_by(skip => skip.position),
+  }
 }
 
 fn check_against_model(left: [Int], right: [Int], search: Search) {
@@ -185,4 +209,21 @@ test "known marks that are close to the found ones give the model's answer" (see
     search = Search { least: 4, most: 6 + rng.below(4), width: 2, stretch_size: 1 + rng.below(4) }
     check_with_known(left, right.sorted(), search, known)
   }
+}
+
+test "passages that are heard in any order give the model's answer" (seed: u64) {
+  // Each stretch is two events with a gap of its own, so it gives a mark wherever they're heard.
+  var rng = random.new(seed), left = List<Int>(), right = List<Int>()
+  for number in 0..rng.below(12) {
+    (played, heard, gap) = (1000 * number, 1000 * rng.below(8), 100 + number)
+    left.extend([played, played + gap])
+    right.extend([heard, heard + gap])
+  }
+
+  search = Search { least: -20_000, most: 20_000, width: 0, stretch_size: 2 }
+  check_against_model(left, right.sorted(), search)
+
+  lefts = List.filled_by(1 + rng.below(3), _ => 500 * rng.below(24))
+  known = marks_from(lefts, lefts.map(_ => 500 * rng.below(16)))
+  check_with_known(left, right.sorted(), search, known)
 }

@@ -20,6 +20,7 @@
 10. With marks, rules 1 to 6 hold, measured from the expected keys.
 11. Every known mark comes back, once and unchanged.
 12. With no known marks, finding's answer is exactly that of the calls that take none.
+13. Finding drops no more found marks than their order, and that of the known ones, demands.
 
 ## Other rules
 - If both lists are out of order, the failure names the left one. It names the first key that falls.

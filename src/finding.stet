@@ -2,12 +2,14 @@
 
 part finding_proof
 
-import ./clocks
+import ./choice
+import ./clocks { may_follow }
 import ./finding_rules {
   has_candidate, has_rival, is_ambiguous, is_backed, is_best, is_covered, is_valid, is_weak,
   starts_a_stretch, stretch_at, stretch_count, support, uncovered_count,
 }
 import ./rules { are_in_order, is_ascending, is_strictly_ascending }
+import ./summary
 import ./terms { Mark, Search }
 
 pub type InvalidSearch = least_above_most | negative_width | size_below_one
@@ -27,7 +29,7 @@ pub type SkipReason =
   | weak
   // Another window has too, and it doesn't overlap the best one.
   | ambiguous
-  // Its mark may not follow the last one that was kept, or the next known mark may not follow it.
+  // Its mark clashes with a known one, or was dropped to keep the most found marks in order.
   | backward
 
 // A stretch that gave no mark, by the position of its first item in the left list.
@@ -36,6 +38,9 @@ pub data SkippedStretch { position: Size, reason: SkipReason }
 // Each stretch is in one of these lists, unless a known mark covers it. Both are in order, and
 // `marks` has the known ones too.
 pub data FoundMarks { marks: List<Mark>, skipped: List<SkippedStretch> }
+
+// The mark that the stretch at this position gives, which may yet be dropped.
+data Guess { position: Size, mark: Mark }
 
 // A position in a stretch, and a right key minus the key there.
 type Candidate { item: Size, difference: Int }
@@ -86,9 +91,6 @@ pub fn find_marks(left: [Int], right: [Int], search: Search, known: [Mark]) -> F
   proved require is_ascending(left) and is_ascending(right)
   proved require is_valid(search) and are_in_order(known)
 
-  // `stet add` warns that the loop may not end, unless a plain `require` says this too.
-  require search.stretch_size >= 1
-
   claim are_in_order(result.marks)
   claim every mark in known { result.marks.has(mark) }
   claim every mark in result.marks {
@@ -101,37 +103,42 @@ pub fn find_marks(left: [Int], right: [Int], search: Search, known: [Mark]) -> F
   claim result.marks.size - known.size + result.skipped.size
     == uncovered_count(left, stretch_count(left.size, size), size, known)
 
-  // `passed` is how many of the known marks are in `marks`.
-  var marks = List<Mark>(), skipped = List<SkippedStretch>(), next: Size = 0, passed: Size = 0
-  spec var done = 0
-  while next < left.size {
-    // Dropping the marks that are backward keeps the rest in order.
-    invariant passed <= known.size and are_in_order(marks + known[passed..])
-    invariant passed == 0 or next == left.size or known[passed - 1].left < left[next]
-    invariant next == left.size or (starts_a_stretch(next, left.size, size) and next == done * size)
-    invariant marks.size - passed + skipped.size == uncovered_count(left, done, size, known)
-    invariant every skip in skipped {
-      skip.position < next and is_rightly_skipped(skip, left, right, search, known)
-    }
+  var (guesses, skipped) = search_stretches(left, right, search, known)
+  marks = guesses.map(guess => guess.mark)
+  kept = choice.longest_chain(marks)
+  for at in summary.unused_positions(marks.size, kept) {
+    skipped.push(SkippedStretch { position: guesses[at].position, reason: :backward })
+  }
 
+  skipped.sort_by_int(skip => skip.position)
+  FoundMarks { marks: merged(known, kept.map(at => marks[at])), skipped }
+}
+
+// Each stretch that isn't covered gives a guess that clashes with no known mark, or is skipped.
+fn search_stretches(
+  left: [Int],
+  right: [Int],
+  search: Search,
+  known: [Mark],
+) -> (List<Guess>, List<SkippedStretch>) {
+  proved require is_ascending(left) and is_ascending(right)
+  proved require is_valid(search) and are_in_order(known)
+
+  // `stet add` warns that the loop may not end, unless a plain `require` says this too.
+  require search.stretch_size >= 1
+
+  // `passed` is how many of the known marks are before the stretch.
+  var guesses = List<Guess>(), skipped = List<SkippedStretch>(), next: Size = 0, passed: Size = 0
+  while next < left.size {
     decreases left.size - next
 
     // Leftovers join the last stretch.
     position = next
     is_last = (left.size - position) / 2 < search.stretch_size
     next = if is_last { left.size } else { position + search.stretch_size }
-    spec done += 1
 
     // A known mark at this stretch's last key stays ahead, since it may cover the next one too.
-    while passed < known.size and known[passed].left < left[position] {
-      invariant passed == 0 or known[passed - 1].left < left[position]
-
-      marks.push(known[passed])
-      passed += 1
-    }
-
-    prove is_covered(left, position, size, known)
-      == (passed < known.size and known[passed].left <= left[next - 1])
+    while passed < known.size and known[passed].left < left[position] { passed += 1 }
     if known.get(passed) is some(ahead) and ahead.left <= left[next - 1] { continue }
 
     mark = mark_of(left[position..next], right, search) catch reason {
@@ -140,16 +147,30 @@ pub fn find_marks(left: [Int], right: [Int], search: Search, known: [Mark]) -> F
     }
 
     // A found mark gives way to the known ones on both sides of it.
-    if (marks.last() is some(previous) and not clocks.may_follow(mark, previous))
-        or (known.get(passed) is some(ahead) and not clocks.may_follow(ahead, mark)) {
+    if (known.get(passed - 1) is some(behind) and not may_follow(mark, behind))
+        or (known.get(passed) is some(ahead) and not may_follow(ahead, mark)) {
       skipped.push(SkippedStretch { position, reason: :backward })
     } else {
-      marks.push(mark)
+      guesses.push(Guess { position, mark })
     }
   }
 
+  (guesses, skipped)
+}
+
+fn merged(known: [Mark], found: [Mark]) -> List<Mark> {
+  var marks = List<Mark>(), passed: Size = 0
+  for mark in found {
+    while passed < known.size and known[passed].left < mark.left {
+      marks.push(known[passed])
+      passed += 1
+    }
+
+    marks.push(mark)
+  }
+
   marks.extend(known[passed..])
-  FoundMarks { marks, skipped }
+  marks
 }
 
 fn mark_of(stretch: [Int], right: [Int], search: Search) -> Mark fails SkipReason {

@@ -129,6 +129,27 @@ fn check_findings(size: Size) {
   })
 }
 
+// Each stretch is two events with a gap of its own, so it gives a mark wherever they're heard. The
+// first of every five is heard after the other four, and clashes with them.
+fn check_clashes(count: Size) {
+  var left = List<Int>(), right = List<Int>(), expected = FoundMarks { marks: [], skipped: [] }
+  for number in 0..count {
+    is_late = number % 5 == 0
+    (played, gap) = (1000 * number, 100 + number % 50)
+    heard = played + if is_late { 4000 } else { -1000 }
+    left.extend([played, played + gap])
+    right.extend([heard, heard + gap])
+    if is_late {
+      expected.skipped.push(SkippedStretch { position: 2 * number, reason: :backward })
+    } else {
+      expected.marks.push(Mark { left: played, right: heard })
+    }
+  }
+
+  search = Search { least: -1000, most: 4000, width: 0, stretch_size: 2 }
+  check_finding("stretches that clash", left, right.sorted(), search, expected)
+}
+
 // There's a known mark for each item, and a stretch for each too.
 fn check_known_marks(size: Size) {
   left = List.filled_by(size, i => 10 * i)
@@ -163,5 +184,6 @@ fn main() {
   if size < 50 or size % 50 != 0 { panic("expected a multiple of 50") }
   check_pairings(size)
   check_findings(size)
+  check_clashes(size)
   check_known_marks(size)
 }

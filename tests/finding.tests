@@ -60,7 +60,7 @@ test "items that have the same key count separately" {
   expect find_marks([0, 20, 40], [5, 26, 47, 47, 47], search) == found([(40, 47)])
 }
 
-test "a mark that may not follow the last one kept is dropped" {
+test "of two marks that clash, the later one is dropped" {
   search = Search { least: 0, most: 8, width: 0, stretch_size: 1 }
   expect find_marks([0, 0, 10], [5, 16], search) == found([(0, 5), (10, 16)], [(1, :backward)])
 

@@ -54,10 +54,19 @@ test "a burst only has the support of one item, and half of the items aren't eno
   expect find_marks(left, right[..7], search) == found([], [(0, :weak)])
 }
 
-test "items that have the same key count separately" {
+test "equal keys in a stretch count once, in support and in its half" {
+  search = Search { least: 0, most: 9, width: 0, stretch_size: 5 }
+  expect find_marks([0, 0, 0, 50, 100], [7, 53, 103], search) == found([(50, 53)])
+  expect find_marks([0, 0, 0, 50], [7], search) == found([], [(0, :weak)])
+  expect find_marks([0, 0, 50], [5], Search { ..search, width: 2, stretch_size: 3 })
+    == found([], [(0, :weak)])
+}
+
+test "equal keys in the right list count once, in choosing the middle candidate" {
   search = Search { least: 0, most: 9, width: 2, stretch_size: 3 }
-  expect find_marks([0, 0, 50], [5], search) == found([(0, 5)])
-  expect find_marks([0, 20, 40], [5, 26, 47, 47, 47], search) == found([(40, 47)])
+  expect find_marks([0, 50, 100], [3, 3, 3, 3, 54, 105], search) == found([(50, 54)])
+  expect find_marks([0, 50, 100], [3, 54, 105], search) == found([(50, 54)])
+  expect find_marks([0, 20, 40], [5, 26, 47, 47, 47], search) == found([(20, 26)])
 }
 
 test "of two marks that clash, the later one is dropped" {

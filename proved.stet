@@ -195,6 +195,22 @@ pub proof fn no_known_marks_find_as_before(left: [Int], right: [Int], search: Se
   }
 }
 
+// Logging an event on the right several times never changes what's found.
+pub proof fn repeats_on_the_right_change_nothing(
+  left: [Int],
+  right: [Int],
+  repeated: [Int],
+  search: Search,
+  known: [Mark],
+) {
+  require repeated.is_sorted()
+  require every key in right { repeated.has(key) }
+  require every key in repeated { right.has(key) }
+  claim if find_marks_with_known(left, right, search, known) returns found {
+    find_marks_with_known(left, repeated, search, known) == found
+  }
+}
+
 // These two types stand for a user's.
 pub data Sent { label: Text, ms: Int }
 pub data Heard { samples: List<u8> }

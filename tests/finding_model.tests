@@ -40,8 +40,9 @@ fn support(candidates: [Candidate], start: i128, width: Int) -> Int {
   Set.of(inside(candidates, start, width).map(candidate => candidate.item)).size
 }
 
-fn model_mark(stretch: [Int], right: [Int], search: Search) -> Mark fails SkipReason {
-  candidates = candidates_of(stretch, right, search)
+fn model_mark(items: [Int], right: [Int], search: Search) -> Mark fails SkipReason {
+  stretch = Set.of(items).keys()
+  candidates = candidates_of(stretch, Set.of(right).keys(), search)
   width = search.width
   majorities = window_starts(candidates, search)
     .filter(start => 2 * support(candidates, start, width) > stretch.size)
@@ -162,6 +163,27 @@ test "crowded lists give the model's marks" (seed: u64) {
       width: rng.below(8),
       stretch_size: 1 + rng.below(9),
     })
+  }
+}
+
+fn with_repeats(keys: [Int], edit rng: random.Rng) -> List<Int> {
+  keys.flat_map(key => List.filled(1 + rng.below(3) * rng.below(4), key))
+}
+
+test "events that are logged several times give the model's marks" (seed: u64) {
+  var rng = random.new(seed)
+  for _ in 0..10 {
+    left = List.filled_by(rng.below(10), _ => rng.below(100)).sorted()
+    right =
+      left.filter_map(key => if rng.below(4) > 0 { key + rng.below(5) } else { none }).sorted()
+    search = Search { least: 0, most: 5, width: rng.below(5), stretch_size: 1 + rng.below(9) }
+    (many_left, many_right) = (with_repeats(left, edit rng), with_repeats(right, edit rng))
+    check_against_model(many_left, many_right, search)
+
+    // Repeats on the right never matter, and nor do those inside one stretch.
+    expect find_marks(many_left, many_right, search) == find_marks(many_left, right, search)
+    whole = Search { ..search, stretch_size: Int.max_value() }
+    expect find_marks(many_left, right, whole) == find_marks(left, right, whole)
   }
 }
 

@@ -150,6 +150,15 @@ fn check_clashes(count: Size) {
   check_finding("stretches that clash", left, right.sorted(), search, expected)
 }
 
+fn check_repeats(size: Size) {
+  coarse = List.filled_by(size, i => i / 1000)
+  near = Search { least: -2, most: 2, width: 0, stretch_size: 50 }
+  check_finding("a thousand items to a key", coarse, coarse, near, FoundMarks {
+    marks: [],
+    skipped: all_skipped(size / 50, near, :ambiguous),
+  })
+}
+
 // There's a known mark for each item, and a stretch for each too.
 fn check_known_marks(size: Size) {
   left = List.filled_by(size, i => 10 * i)
@@ -181,9 +190,10 @@ fn check_known_marks(size: Size) {
 
 fn main() {
   size = if Env.args() is [arg] { arg.to_int() else panic("expected a size") } else { 1_000_000 }
-  if size < 50 or size % 50 != 0 { panic("expected a multiple of 50") }
+  if size < 2000 or size % 50 != 0 { panic("expected a multiple of 50, from 2,000 up") }
   check_pairings(size)
   check_findings(size)
   check_clashes(size)
+  check_repeats(size)
   check_known_marks(size)
 }

@@ -21,6 +21,7 @@
 11. Every known mark comes back, once and unchanged.
 12. With no known marks, finding's answer is exactly that of the calls that take none.
 13. Finding drops no more found marks than their order, and that of the known ones, demands.
+14. Repeating an item in the right list never changes what finding gives.
 
 ## Other rules
 - If both lists are out of order, the failure names the left one. It names the first key that falls.
@@ -28,7 +29,6 @@
 - With marks, the left list's order is that of its own keys. One that falls is refused, even if both
   keys have the same expected key.
 - Marks that break the order are refused even if no key needs them, as when a list is empty.
-- In finding, items that have the same key count separately, both as support and as candidates.
 - A window may reach beyond the least or the most difference, but it only ever holds candidates.
 - If a search is bad in several ways, the failure names a least above the most, or else a negative
   width, or else a size below 1.

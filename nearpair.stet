@@ -210,9 +210,9 @@ pub fn expected_key(key: Int, marks: [Mark]) -> Int fails MarkOutOfOrder | Expec
 }
 
 // Guesses marks for two lists whose clocks disagree. It cuts the left list into stretches, and
-// takes a mark from each one in which more than half of the items agree on a difference, and only
-// on one. README.md has the exact rules, and says when the guess goes wrong. Each list has to be in
-// order of its key, and each item's key is asked for once.
+// takes a mark from each one in which more than half of the different keys agree on a difference,
+// and only on one. README.md has the exact rules, and says when the guess goes wrong. Each list has
+// to be in order of its key, and each item's key is asked for once.
 pub fn find_marks_by<Left: Any, Right: Any>(
   left: [Left],
   right: [Right],

@@ -1,4 +1,4 @@
-// Guesses marks, from the difference that most of the items in each stretch agree on.
+// Guesses marks, from the difference that most of the keys in each stretch agree on.
 
 part finding_proof
 
@@ -25,7 +25,7 @@ InvalidSearch is Shown {
 }
 
 pub type SkipReason =
-  // No window has the support of more than half of the stretch's items.
+  // No window has the support of more than half of the stretch's different keys.
   | weak
   // Another window has too, and it doesn't overlap the best one.
   | ambiguous
@@ -42,7 +42,7 @@ pub data FoundMarks { marks: List<Mark>, skipped: List<SkippedStretch> }
 // The mark that the stretch at this position gives, which may yet be dropped.
 data Guess { position: Size, mark: Mark }
 
-// A position in a stretch, and a right key minus the key there.
+// A position among a stretch's different keys, and a right key minus the key there.
 type Candidate { item: Size, difference: Int }
 
 // A window, as the positions of the sorted candidates that are in it.
@@ -65,7 +65,7 @@ pub spec fn is_rightly_skipped(
 ) -> Bool {
   if not starts_a_stretch(skip.position, left.size, search.stretch_size) { return false }
   if is_covered(left, skip.position, search.stretch_size, known) { return false }
-  stretch = stretch_at(left, skip.position, search.stretch_size)
+  stretch = stretch_at(left, skip.position, search.stretch_size).deduped()
   match skip.reason {
     :weak => is_weak(stretch, right, search)
     :ambiguous => is_ambiguous(stretch, right, search)
@@ -83,7 +83,7 @@ pub spec fn is_from_a_stretch(
   any position in 0..left.size {
     starts_a_stretch(position, left.size, search.stretch_size)
       and not is_covered(left, position, search.stretch_size, known)
-      and is_backed(mark, stretch_at(left, position, search.stretch_size), right, search)
+      and is_backed(mark, stretch_at(left, position, search.stretch_size).deduped(), right, search)
   }
 }
 
@@ -103,7 +103,7 @@ pub fn find_marks(left: [Int], right: [Int], search: Search, known: [Mark]) -> F
   claim result.marks.size - known.size + result.skipped.size
     == uncovered_count(left, stretch_count(left.size, size), size, known)
 
-  var (guesses, skipped) = search_stretches(left, right, search, known)
+  var (guesses, skipped) = search_stretches(left, distinct(right), search, known)
   marks = guesses.map(guess => guess.mark)
   kept = choice.longest_chain(marks)
   for at in summary.unused_positions(marks.size, kept) {
@@ -141,7 +141,7 @@ fn search_stretches(
     while passed < known.size and known[passed].left < left[position] { passed += 1 }
     if known.get(passed) is some(ahead) and ahead.left <= left[next - 1] { continue }
 
-    mark = mark_of(left[position..next], right, search) catch reason {
+    mark = mark_of(distinct(left[position..next]), right, search) catch reason {
       skipped.push(SkippedStretch { position, reason })
       continue
     }
@@ -156,6 +156,13 @@ fn search_stretches(
   }
 
   (guesses, skipped)
+}
+
+// Equal keys count once in finding.
+fn distinct(keys: [Int]) -> List<Int> {
+  var once = copy keys
+  once.dedup()
+  once
 }
 
 fn merged(known: [Mark], found: [Mark]) -> List<Mark> {

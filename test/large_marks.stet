@@ -120,13 +120,22 @@ fn check_findings(size: Size) {
     skipped: ambiguous,
   })
 
-  // Every candidate is in one window, which has ten for each item.
   same = List.filled(size, 7)
   whole = Search { least: 0, most: 0, width: Int.max_value(), stretch_size: size }
   check_finding("equal keys", same, same[..10], whole, FoundMarks {
     marks: [Mark { left: 7, right: 7 }],
     skipped: [],
   })
+
+  // Every candidate is in one window, which has ten for each item but the first nine.
+  ones = List.filled_by(size, i => i)
+  check_finding(
+    "one window",
+    ones,
+    ones[..10],
+    Search { ..whole, least: -size },
+    FoundMarks { marks: [Mark { left: size / 2 - 1, right: 2 }], skipped: [] },
+  )
 }
 
 // Each stretch is two events with a gap of its own, so it gives a mark wherever they're heard. The

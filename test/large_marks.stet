@@ -166,6 +166,33 @@ fn check_repeats(size: Size) {
     marks: [],
     skipped: all_skipped(size / 50, near, :ambiguous),
   })
+
+  for left_keys in [1, 10, 1000, size / 2] {
+    for stretch_size in [1, 7, 50, size] { check_shared_out(size, left_keys, stretch_size) }
+  }
+}
+
+// Every right key is a candidate of every left one, which makes as many candidates as items. So
+// searching a key's repeats again would take hours, whichever side has them and however it's cut.
+fn check_shared_out(size: Size, left_keys: Int, stretch_size: Int) {
+  right_keys = size / left_keys
+  left = List.filled_by(size, i => i * left_keys / size * size)
+  right = List.filled_by(size, i => i * right_keys / size)
+  search = Search { least: Int.min_value(), most: size, width: 0, stretch_size }
+
+  // No two left keys agree, and one that has a stretch to itself backs each of its candidates.
+  count = size / stretch_size
+  skipped = List.filled_by(count, at => {
+    position = at * stretch_size
+    end = if at == count - 1 { size } else { position + stretch_size }
+    SkippedStretch {
+      position,
+      reason: if left[position] == left[end - 1] { :ambiguous } else { :weak },
+    }
+  })
+
+  shape = "{left_keys} by {right_keys} keys, in stretches of {stretch_size}"
+  check_finding(shape, left, right, search, FoundMarks { marks: [], skipped })
 }
 
 // There's a known mark for each item, and a stretch for each too.

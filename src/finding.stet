@@ -39,6 +39,9 @@ pub data SkippedStretch { position: Size, reason: SkipReason }
 // `marks` has the known ones too.
 pub data FoundMarks { marks: List<Mark>, skipped: List<SkippedStretch> }
 
+// What a stretch's own keys say, before its mark is compared with any other.
+type Outcome = gives(Mark) | skips(SkipReason)
+
 // The mark that the stretch at this position gives, which may yet be dropped.
 data Guess { position: Size, mark: Mark }
 
@@ -129,6 +132,7 @@ fn search_stretches(
 
   // `passed` is how many of the known marks are before the stretch.
   var guesses = List<Guess>(), skipped = List<SkippedStretch>(), next: Size = 0, passed: Size = 0
+  var searched = List<Int>(), outcome = Outcome.skips(:weak)
   while next < left.size {
     decreases left.size - next
 
@@ -141,9 +145,19 @@ fn search_stretches(
     while passed < known.size and known[passed].left < left[position] { passed += 1 }
     if known.get(passed) is some(ahead) and ahead.left <= left[next - 1] { continue }
 
-    mark = mark_of(distinct(left[position..next]), right, search) catch reason {
-      skipped.push(SkippedStretch { position, reason })
-      continue
+    // A repeated key can fill many stretches, and they share one search.
+    keys = distinct(left[position..next])
+    if keys != searched {
+      outcome = outcome_of(keys, right, search)
+      searched = keys
+    }
+
+    mark = match outcome {
+      :gives(mark) => mark
+      :skips(reason) => {
+        skipped.push(SkippedStretch { position, reason })
+        continue
+      }
     }
 
     // A found mark gives way to the known ones on both sides of it.
@@ -180,13 +194,9 @@ fn merged(known: [Mark], found: [Mark]) -> List<Mark> {
   marks
 }
 
-fn mark_of(stretch: [Int], right: [Int], search: Search) -> Mark fails SkipReason {
+fn outcome_of(stretch: [Int], right: [Int], search: Search) -> Outcome {
   proved require is_ascending(right) and is_valid(search)
-  claim if succeeds { is_backed(result, stretch, right, search) }
-  claim if fails reason {
-    (reason == :weak and is_weak(stretch, right, search))
-      or (reason == :ambiguous and is_ambiguous(stretch, right, search))
-  }
+  claim is_outcome(result, stretch, right, search)
 
   // The sort is stable, so equal differences stay in order of their left keys.
   var candidates = candidates_of(stretch, right, search)
@@ -203,7 +213,7 @@ fn mark_of(stretch: [Int], right: [Int], search: Search) -> Mark fails SkipReaso
     backing_is_support(candidates, stretch, right, search, window)
   }
 
-  if best.support <= half { fail :weak }
+  if best.support <= half { return :skips(:weak) }
   prove is_best(stretch, right, search, start_of(best, candidates, search.width))
 
   // A window that holds only candidates from one side of the best can be slid clear of it, and
@@ -211,10 +221,10 @@ fn mark_of(stretch: [Int], right: [Int], search: Search) -> Mark fails SkipReaso
   below = best_window(candidates[..best.start], stretch.size, search.width)
   above = best_window(candidates[best.end..], stretch.size, search.width)
   proof rivals_are_on_one_side(candidates, stretch, right, search, best, below, above)
-  if below.support > half or above.support > half { fail :ambiguous }
+  if below.support > half or above.support > half { return :skips(:ambiguous) }
 
   middle = candidates[best.start + (best.end - best.start - 1) / 2]
-  Mark { left: stretch[middle.item], right: stretch[middle.item] + middle.difference }
+  :gives(Mark { left: stretch[middle.item], right: stretch[middle.item] + middle.difference })
 }
 
 // The candidates of each item in turn.

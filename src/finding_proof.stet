@@ -1,6 +1,14 @@
 // Why sliding one window over the sorted candidates gives every window's support.
 part of finding
 
+spec fn is_outcome(outcome: Outcome, stretch: [Int], right: [Int], search: Search) -> Bool {
+  match outcome {
+    :gives(mark) => is_backed(mark, stretch, right, search)
+    :skips(reason) => (reason == :weak and is_weak(stretch, right, search))
+      or (reason == :ambiguous and is_ambiguous(stretch, right, search))
+  }
+}
+
 spec fn is_by_difference(candidates: [Candidate]) -> Bool {
   every j in 0..candidates.size {
     every i in 0..j { candidates[i].difference <= candidates[j].difference }

@@ -31,6 +31,8 @@ pub type SkipReason =
   | ambiguous
   // Its mark clashes with a known one, or was dropped to keep the most found marks in order.
   | backward
+  // Its mark clashes with the known mark at this position, and with none whose left key is nearer.
+  | overruled(Size)
 
 // A stretch that gave no mark, by the position of its first item in the left list.
 pub data SkippedStretch { position: Size, reason: SkipReason }
@@ -73,6 +75,7 @@ pub spec fn is_rightly_skipped(
     :weak => is_weak(stretch, right, search)
     :ambiguous => is_ambiguous(stretch, right, search)
     :backward => any mark: Mark { is_backed(mark, stretch, right, search) }
+    :overruled(_) => false
   }
 }
 

@@ -183,7 +183,7 @@ fn main() {
 }
 END
 stet prove
-test "$(stet run -- 100 300 112)" = "backward 112
+test "$(stet run -- 100 300 112)" = "overruled(0) 112
 300 is mark 1
 after mark 300"
 

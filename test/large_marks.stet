@@ -212,7 +212,7 @@ fn check_known_marks(size: Size) {
   clashing = left.map(key => Mark { left: key + 10 * size, right: 0 })
   check_known("known marks that clash with all", left, right, singly, clashing, FoundMarks {
     marks: clashing,
-    skipped: all_skipped(size, singly, :backward),
+    skipped: all_skipped(size, singly, :overruled(0)),
   })
 
   // Every item is a candidate of every other, so searching these stretches would take hours.

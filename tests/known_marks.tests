@@ -70,15 +70,27 @@ test "known marks come back even if a list is empty" {
 }
 
 test "a found mark is dropped if its right key is below that of a known mark before it" {
-  expect knowing([(-50, 652)]) == found([(-50, 652), (1000, 1412)], [(0, :backward)])
-  expect knowing([(100, 1413)]) == found([(100, 1413)], [(3, :backward)])
+  expect knowing([(-50, 652)]) == found([(-50, 652), (1000, 1412)], [(0, :overruled(0))])
+  expect knowing([(100, 1413)]) == found([(100, 1413)], [(3, :overruled(0))])
   expect knowing([(-50, 651)]) == found([(-50, 651), (250, 651), (1000, 1412)])
 }
 
 test "a found mark is dropped if its right key is above that of a known mark after it" {
-  expect knowing([(449, 650)]) == found([(449, 650), (1000, 1412)], [(0, :backward)])
-  expect knowing([(2000, 650)]) == found([(2000, 650)], [(0, :backward), (3, :backward)])
+  expect knowing([(449, 650)]) == found([(449, 650), (1000, 1412)], [(0, :overruled(0))])
+  expect knowing([(2000, 650)]) == found([(2000, 650)], [(0, :overruled(0)), (3, :overruled(0))])
   expect knowing([(449, 651)]) == found([(250, 651), (449, 651), (1000, 1412)])
+}
+
+test "an overruled stretch names the nearest known mark that it clashes with" {
+  expect knowing([(-50, 350), (2000, 650), (3000, 700)])
+    == found([(-50, 350), (2000, 650), (3000, 700)], [(0, :overruled(1)), (3, :overruled(1))])
+  expect knowing([(-100, 660), (-50, 700), (2000, 2600)])
+    == found([(-100, 660), (-50, 700), (1000, 1412), (2000, 2600)], [(0, :overruled(1))])
+  expect knowing([(2000, 651)]) == found([(250, 651), (2000, 651)], [(3, :overruled(0))])
+
+  // The mark at 300 is nearer to the second stretch's, but they don't clash.
+  expect knowing([(300, 700), (9000, 800)])
+    == found([(250, 651), (300, 700), (9000, 800)], [(3, :overruled(1))])
 }
 
 test "a mark that's dropped, or whose stretch is covered, doesn't hold back the next" {
@@ -86,7 +98,7 @@ test "a mark that's dropped, or whose stretch is covered, doesn't hold back the 
   (left, right) = ([0, 10, 20, 23], [45, 48, 50, 60])
   search = Search { least: 25, most: 50, width: 0, stretch_size: 2 }
   expect find_marks_with_known(left, right, search, marks([(30, 49)]))
-    == found([(20, 45), (30, 49)], [(0, :backward)])
+    == found([(20, 45), (30, 49)], [(0, :overruled(0))])
   expect find_marks_with_known(left, right, search, marks([(5, 30)])) == found([(5, 30), (20, 45)])
 }
 
@@ -96,16 +108,16 @@ test "a mark that clashes with a known one takes no part in choosing among the r
   search = Search { least: 0, most: 1000, width: 0, stretch_size: 3 }
   known = marks([(-10, 200)])
   expect find_marks_with_known(left[..9], right[..6] + right[9..], search, known)
-    == found([(-10, 200), (11, 911)], [(3, :backward), (6, :backward)])
+    == found([(-10, 200), (11, 911)], [(3, :overruled(0)), (6, :backward)])
   expect find_marks_with_known(left, right, search, known)
-    == found([(-10, 200), (390, 395), (545, 550)], [(0, :backward), (3, :backward)])
+    == found([(-10, 200), (390, 395), (545, 550)], [(0, :backward), (3, :overruled(0))])
 }
 
 test "known marks can be as large as an Int" {
   expect knowing([(lowest, lowest), (highest, highest)])
     == found([(lowest, lowest), (250, 651), (1000, 1412), (highest, highest)])
   expect knowing([(lowest, highest)])
-    == found([(lowest, highest)], [(0, :backward), (3, :backward)])
+    == found([(lowest, highest)], [(0, :overruled(0)), (3, :overruled(0))])
 }
 
 test "known marks that are out of order are refused, after the search and the lists" {

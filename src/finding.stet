@@ -5,7 +5,7 @@ part finding_proof
 import ./choice
 import ./clocks { may_follow }
 import ./finding_rules {
-  has_candidate, has_rival, is_ambiguous, is_backed, is_best, is_covered, is_valid, is_weak,
+  fits_in, is_nearest_clash, has_candidate, has_rival, is_ambiguous, is_backed, is_best, is_covered, is_valid, is_weak,
   starts_a_stretch, stretch_at, stretch_count, support, uncovered_count,
 }
 import ./rules { are_in_order, is_ascending, is_strictly_ascending }
@@ -60,7 +60,7 @@ pub fn check_search(search: Search) fails InvalidSearch {
 }
 
 // The skipped stretch is a real one that isn't covered, and it's weak or ambiguous if that's the
-// reason given. One that's backward is neither.
+// reason given. Otherwise it's neither, and it's overruled just if its mark clashes with a known one.
 pub spec fn is_rightly_skipped(
   skip: SkippedStretch,
   left: [Int],
@@ -74,8 +74,10 @@ pub spec fn is_rightly_skipped(
   match skip.reason {
     :weak => is_weak(stretch, right, search)
     :ambiguous => is_ambiguous(stretch, right, search)
-    :backward => any mark: Mark { is_backed(mark, stretch, right, search) }
-    :overruled(_) => false
+    :backward => any mark: Mark { is_backed(mark, stretch, right, search) and fits_in(mark, known) }
+    :overruled(at) => any mark: Mark {
+      is_backed(mark, stretch, right, search) and is_nearest_clash(mark, known, at)
+    }
   }
 }
 

@@ -83,3 +83,21 @@ pub spec fn is_backed(mark: Mark, stretch: [Int], right: [Int], search: Search) 
       and is_in_window(mark.right - mark.left, search, best)
   }
 }
+
+// Neither mark may follow the other.
+pub spec fn clash(a: Mark, b: Mark) -> Bool {
+  not (a.left < b.left and a.right <= b.right) and not (b.left < a.left and b.right <= a.right)
+}
+
+pub spec fn fits_in(mark: Mark, known: [Mark]) -> Bool {
+  every mine in known { not clash(mark, mine) }
+}
+
+// The mark clashes with the known mark at `position`, and any other that it clashes with is farther.
+pub spec fn is_nearest_clash(mark: Mark, known: [Mark], position: Int) -> Bool {
+  0 <= position < known.size and clash(mark, known[position]) and every at, mine in known {
+    at == position or not clash(mark, mine) or apart(mark, mine) > apart(mark, known[position])
+  }
+}
+
+spec fn apart(a: Mark, b: Mark) -> Int { max(a.left - b.left, b.left - a.left) }

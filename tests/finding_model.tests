@@ -92,8 +92,9 @@ fn model_find(left: [Int], right: [Int], search: Search, known: [Mark] = []) -> 
       continue
     }
 
-    if known.any(mine => clash(mine, mark)) {
-      skipped.push(SkippedStretch { position, reason: :backward })
+    clashing = known.filter(mine => clash(mine, mark))
+    if clashing.min_by(mine => (i128(mine.left) - mark.left).abs()) is some(nearest) {
+      skipped.push(SkippedStretch { position, reason: :overruled(known.find(nearest) else never) })
     } else {
       given.push(Given { position, mark })
     }

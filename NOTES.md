@@ -1,9 +1,10 @@
 # Notes
 
 ## Open questions about the spec
-- **What if a found mark clashes with a known one,** so that the right keys would fall? The ticket
-  doesn't say. Rules 9 and 11 leave one way out: the found mark is dropped, whether the known one is
-  before or after it. We list its stretch as `:backward`, the nearest of today's reasons.
+- **May `SkipReason.all`, `SkipReason.from_name` and `Int(reason)` stop building?** The ticket only
+  lets a match on every reason break. But `:overruled` holds a position, and Stet has those three
+  only if no case holds anything. A new field for the position would instead break patterns on
+  `SkippedStretch`, which seem commoner. So we let those three go. `reason.name` still works.
 
 ## Rules that must always hold
 1. No item is used twice, and pairs never cross in order.

@@ -269,7 +269,7 @@ pub fn find_marks(left: [Int], right: [Int], search: Search) -> FoundMarks
 // The same as `find_marks_by`, but it keeps the marks that you know, and finds the rest. They come
 // back as one list, in an order that pairing accepts. A stretch isn't searched if a known mark's
 // left key is from its first key to its last, and a found mark that clashes with a known one is
-// dropped as `:backward`.
+// dropped as `:overruled`, with that one's position in `known`.
 pub fn find_marks_by_with_known<Left: Any, Right: Any>(
   left: [Left],
   right: [Right],

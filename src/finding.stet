@@ -5,8 +5,8 @@ part finding_proof
 import ./choice
 import ./clocks { may_follow }
 import ./finding_rules {
-  fits_in, is_nearest_clash, has_candidate, has_rival, is_ambiguous, is_backed, is_best, is_covered, is_valid, is_weak,
-  starts_a_stretch, stretch_at, stretch_count, support, uncovered_count,
+  fits_in, is_nearest_clash, has_candidate, has_rival, is_ambiguous, is_backed, is_best, is_covered,
+  is_valid, is_weak, starts_a_stretch, stretch_at, stretch_count, support, uncovered_count,
 }
 import ./rules { are_in_order, is_ascending, is_strictly_ascending }
 import ./summary
@@ -29,7 +29,7 @@ pub type SkipReason =
   | weak
   // Another window has too, and it doesn't overlap the best one.
   | ambiguous
-  // Its mark clashes with a known one, or was dropped to keep the most found marks in order.
+  // Its mark clashes with other found marks, and was dropped to keep the most of them in order.
   | backward
   // Its mark clashes with the known mark at this position, and with none whose left key is nearer.
   | overruled(Size)
@@ -60,7 +60,8 @@ pub fn check_search(search: Search) fails InvalidSearch {
 }
 
 // The skipped stretch is a real one that isn't covered, and it's weak or ambiguous if that's the
-// reason given. Otherwise it's neither, and it's overruled just if its mark clashes with a known one.
+// reason given. Otherwise it's neither, and it's overruled just if its mark clashes with a known
+// one.
 pub spec fn is_rightly_skipped(
   skip: SkippedStretch,
   left: [Int],
@@ -74,7 +75,9 @@ pub spec fn is_rightly_skipped(
   match skip.reason {
     :weak => is_weak(stretch, right, search)
     :ambiguous => is_ambiguous(stretch, right, search)
-    :backward => any mark: Mark { is_backed(mark, stretch, right, search) and fits_in(mark, known) }
+    :backward => any mark: Mark {
+      is_backed(mark, stretch, right, search) and fits_in(mark, known)
+    }
     :overruled(at) => any mark: Mark {
       is_backed(mark, stretch, right, search) and is_nearest_clash(mark, known, at)
     }
@@ -165,10 +168,12 @@ fn search_stretches(
       }
     }
 
-    // A found mark gives way to the known ones on both sides of it.
-    if (known.get(passed - 1) is some(behind) and not may_follow(mark, behind))
-        or (known.get(passed) is some(ahead) and not may_follow(ahead, mark)) {
-      skipped.push(SkippedStretch { position, reason: :backward })
+    // The known marks are in order, so any that it clashes with are all on one side of it, and
+    // include its neighbor there.
+    if passed > 0 and not may_follow(mark, known[passed - 1]) {
+      skipped.push(SkippedStretch { position, reason: :overruled(passed - 1) })
+    } else if passed < known.size and not may_follow(known[passed], mark) {
+      skipped.push(SkippedStretch { position, reason: :overruled(passed) })
     } else {
       guesses.push(Guess { position, mark })
     }

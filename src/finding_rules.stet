@@ -93,7 +93,8 @@ pub spec fn fits_in(mark: Mark, known: [Mark]) -> Bool {
   every mine in known { not clash(mark, mine) }
 }
 
-// The mark clashes with the known mark at `position`, and any other that it clashes with is farther.
+// The mark clashes with the known mark at `position`, and any other that it clashes with is
+// farther.
 pub spec fn is_nearest_clash(mark: Mark, known: [Mark], position: Int) -> Bool {
   0 <= position < known.size and clash(mark, known[position]) and every at, mine in known {
     at == position or not clash(mark, mine) or apart(mark, mine) > apart(mark, known[position])

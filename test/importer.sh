@@ -168,6 +168,10 @@ fn show_items(tickets: [Ticket], lines: [Line], search: Search, known: [Mark]) {
   }
 
   for skip in found.skipped { Console.print("{skip.reason} {tickets[skip.position].ms}") }
+  for skip in found.skipped {
+    if skip.reason is :overruled(at) { Console.print("{skip.reason.name} by {known[at].left}") }
+  }
+
   for mark in known { Console.print("{mark.left} is mark {found.marks.find(mark) else never}") }
   _ = nearpair.expected_key(0, found.marks) catch MarkOutOfOrder(_) { never }
 }
@@ -184,6 +188,7 @@ fn main() {
 END
 stet prove
 test "$(stet run -- 100 300 112)" = "overruled(0) 112
+overruled by 300
 300 is mark 1
 after mark 300"
 

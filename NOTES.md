@@ -23,6 +23,7 @@
 12. With no known marks, finding's answer is exactly that of the calls that take none.
 13. Finding drops no more found marks than their order, and that of the known ones, demands.
 14. Repeating an item in the right list never changes what finding gives.
+15. A list's expected keys are the ones that I get one at a time, and that pairing measures from.
 
 ## Other rules
 - If both lists are out of order, the failure names the left one. It names the first key that falls.

@@ -198,6 +198,7 @@ pub fn pair_keys_with_marks(
 // Where a left key is expected on the right clock. Between two marks, that's on the straight line
 // through them, rounded down. Outside them, it's the key shifted by the nearest mark's difference,
 // and with no marks it's the key itself. If it doesn't fit in an Int, the failure's position is 0.
+// It checks all the marks on every call, so use `expected_keys` for a list.
 pub fn expected_key(key: Int, marks: [Mark]) -> Int fails MarkOutOfOrder | ExpectedKeyOutOfRange {
   claim succeeds == (are_in_order(marks) and fits(expected_at(key, marks)))
   claim if succeeds { result == expected_at(key, marks) }
@@ -207,6 +208,28 @@ pub fn expected_key(key: Int, marks: [Mark]) -> Int fails MarkOutOfOrder | Expec
   claim terminates
 
   clocks.expected_keys([key], marks)[0]
+}
+
+// The `expected_key` of each of a left list's keys, in one pass. The list has to be in order, and
+// it's refused just as `pair_keys_with_marks` would refuse it.
+pub fn expected_keys(left: [Int], marks: [Mark]) -> List<Int>
+    fails OutOfOrder | MarkOutOfOrder | ExpectedKeyOutOfRange {
+  claim succeeds == (is_ascending(left) and are_in_order(marks) and all_fit(left, marks))
+  claim if succeeds { result == left.map(key => expected_at(key, marks)) }
+  claim if fails OutOfOrder { side, position } { side == :left and is_first_fall(left, position) }
+  claim if fails MarkOutOfOrder { position } {
+    is_ascending(left) and is_first_break(marks, position)
+  }
+
+  claim if fails ExpectedKeyOutOfRange { position } {
+    is_ascending(left) and are_in_order(marks) and is_first_misfit(left, marks, position)
+  }
+
+  claim never panics
+  claim terminates
+
+  check_order(left, :left)
+  clocks.expected_keys(left, marks)
 }
 
 // Guesses marks for two lists whose clocks disagree. It cuts the left list into stretches, and

@@ -1,9 +1,9 @@
 // What must never happen to a user, worded without the terms that the package's own claims use.
 // This file is only here for its proofs.
 import ./nearpair {
-  FoundMarks, Mark, MarkOutOfOrder, Pair, Pairing, Search, Tolerance, expected_key, find_marks,
-  find_marks_by, find_marks_by_with_known, find_marks_with_known, pair_by, pair_by_with_marks,
-  pair_keys, pair_keys_with_marks,
+  FoundMarks, Mark, MarkOutOfOrder, Pair, Pairing, Search, Tolerance, expected_key, expected_keys,
+  find_marks, find_marks_by, find_marks_by_with_known, find_marks_with_known, pair_by,
+  pair_by_with_marks, pair_keys, pair_keys_with_marks,
 }
 import ./src/clocks
 import ./src/rules
@@ -130,6 +130,30 @@ pub proof fn a_mark_is_expected_at_itself(marks: [Mark], at: Size) {
   claim expected_key(marks[at].left, marks) == marks[at].right
 
   clocks.a_mark_is_kept(marks, at)
+}
+
+// A list's expected keys are those that come one at a time, and that pairing measures from.
+pub proof fn a_list_is_expected_as_its_keys_are(
+  left: [Int],
+  right: [Int],
+  tolerance: Tolerance,
+  marks: [Mark],
+) {
+  claim if expected_keys(left, marks) returns expected {
+    expected.size == left.size
+      and every at, key in left { expected[at] == expected_key(key, marks) }
+  }
+
+  claim if pair_keys_with_marks(left, right, tolerance, marks) returns pairing {
+    pairing == pair_keys(expected_keys(left, marks), right, tolerance)
+  }
+}
+
+// A list is refused in pairing's own words.
+pub proof fn a_list_is_refused_as_pairing_would(left: [Int], tolerance: Tolerance, marks: [Mark]) {
+  claim if expected_keys(left, marks) fails problem {
+    pair_keys_with_marks(left, [], tolerance, marks) fails problem
+  }
 }
 
 // Without marks, nothing changes.

@@ -131,6 +131,9 @@ fn main() {
   show_refusal(numbers.sorted(), [Mark { left: 200, right: Int.max_value() }])
   _ = nearpair.find_marks(numbers.sorted(), [], search) catch _ { never }
   Console.print("{nearpair.expected_key(numbers.size, []) catch _ { never }}")
+  keys = numbers.sorted()
+  shifted = nearpair.expected_keys(keys, [Mark { left: 0, right: 1 }]) catch OutOfOrder(_) { never }
+  for at, key in keys { Console.print("{key} is at {shifted[at]}") }
 }
 END
 stet prove
@@ -141,7 +144,10 @@ left 300
 key 112
 after mark 300
 too far 300
-3"
+3
+100 is at 101
+112 is at 113
+300 is at 301"
 
 echo "It can give known marks, and rely on pairing to accept the list that comes back"
 cat > src/main.stet <<'END'

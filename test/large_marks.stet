@@ -24,6 +24,11 @@ fn check_pairing(shape: Str, left: [Int], marks: [Mark], expected_keys: [Int]) {
 
     by_keys = nearpair.pair_by_with_marks(left, right, key => key, key => key, tolerance, marks)
     if found != expected or by_keys != expected { fail WrongAnswer { shape } }
+
+    asked = Clock.monotonic()
+    carried = nearpair.expected_keys(left, marks)
+    Console.print("{shape}: {carried.size} expected keys in {Clock.monotonic() - asked}")
+    if carried != expected_keys { fail WrongAnswer { shape } }
   })
 }
 

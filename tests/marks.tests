@@ -2,7 +2,7 @@
 import big { Integer }
 import nearpair {
   ExpectedKeyOutOfRange, Mark, MarkOutOfOrder, OutOfOrder, Pair, Pairing, Tolerance, expected_key,
-  pair_by_with_marks, pair_keys, pair_keys_with_marks,
+  expected_keys, pair_by_with_marks, pair_keys, pair_keys_with_marks,
 }
 import random
 
@@ -54,6 +54,19 @@ test "a single key is refused at the first mark that breaks the order, wherever 
   }
 
   expect expected_key(key, marks_at([(0, 5), (10, 4), (9, 9)])) fails MarkOutOfOrder { position: 1 }
+}
+
+test "a list gets an expected key for each of its keys, in order" {
+  marks = marks_at([(0, 400), (1000, 1410)])
+  expect expected_keys([-5, 0, 500, 500, 1000, 2000], marks) == [395, 400, 905, 905, 1410, 2410]
+  expect expected_keys([], marks) == []
+}
+
+test "a list is refused if it's out of order, or else the marks are, or else a key doesn't fit" {
+  falling = marks_at([(0, 5), (10, 4)])
+  expect expected_keys([], falling) fails MarkOutOfOrder { position: 1 }
+  expect expected_keys([2, 1], falling) fails OutOfOrder { side: :left, position: 1 }
+  expect expected_keys([0, highest], marks_at([(0, 1)])) fails ExpectedKeyOutOfRange { position: 1 }
 }
 
 test "the messages about marks name their positions" {
@@ -167,8 +180,12 @@ fn check_against_model(left: [Int], right: [Int], tolerance: Tolerance, marks: [
     expect pair_keys_with_marks(left, right, tolerance, marks) fails ExpectedKeyOutOfRange {
       position,
     }
+
+    expect expected_keys(left, marks) fails ExpectedKeyOutOfRange { position: at }
+      and at == position
   } else {
     expected = left.filter_map(key => model_expected_key(key, marks))
+    expect expected_keys(left, marks) == expected
     expect pair_keys_with_marks(left, right, tolerance, marks)
       == pair_keys(expected, right, tolerance)
   }

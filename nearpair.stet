@@ -7,7 +7,7 @@ pub module
 must not panic
 
 import ./src/clocks
-import ./src/finding { is_from_a_stretch, is_rightly_skipped }
+import ./src/finding { is_from_a_stretch, is_rightly_skipped, keeps_the_most }
 import ./src/finding_rules { is_valid, stretch_count, uncovered_count }
 import ./src/parts
 import ./src/rules {
@@ -273,20 +273,25 @@ pub fn find_marks(left: [Int], right: [Int], search: Search) -> FoundMarks
 
   // Each mark is a candidate in the best window of a stretch that's neither weak nor ambiguous.
   claim if succeeds {
-    every mark in result.marks { is_from_a_stretch(mark, left, right, search, []) }
+    every mark in result.marks { is_from_a_stretch(mark, left, right.deduped(), search, []) }
   }
+
+  // No more marks are dropped than their order demands.
+  claim if succeeds { keeps_the_most(result, left, right.deduped(), search, []) }
 
   // There's a mark or a reason for each stretch, and the reasons are in order.
   claim if succeeds {
     result.marks.size + result.skipped.size == stretch_count(left.size, search.stretch_size)
       and is_strictly_ascending(result.skipped.map(skip => skip.position))
-      and every skip in result.skipped { is_rightly_skipped(skip, left, right, search, []) }
+      and every skip in result.skipped {
+        is_rightly_skipped(skip, left, right.deduped(), search, [])
+      }
   }
 
   finding.check_search(search)
   check_order(left, :left)
   check_order(right, :right)
-  finding.find_marks(left, right, search, [])
+  finding.find_marks(left, finding.distinct(right), search, [])
 }
 
 // The same as `find_marks_by`, but it keeps the marks that you know, and finds the rest. They come
@@ -348,9 +353,12 @@ pub fn find_marks_with_known(left: [Int], right: [Int], search: Search, known: [
   // ambiguous.
   claim if succeeds {
     every mark in result.marks {
-      known.has(mark) or is_from_a_stretch(mark, left, right, search, known)
+      known.has(mark) or is_from_a_stretch(mark, left, right.deduped(), search, known)
     }
   }
+
+  // No more marks are dropped than their order demands.
+  claim if succeeds { keeps_the_most(result, left, right.deduped(), search, known) }
 
   // There's a mark or a reason for each stretch that isn't covered, and the reasons are in order.
   spec size = search.stretch_size
@@ -358,14 +366,16 @@ pub fn find_marks_with_known(left: [Int], right: [Int], search: Search, known: [
     result.marks.size - known.size + result.skipped.size
         == uncovered_count(left, stretch_count(left.size, size), size, known)
       and is_strictly_ascending(result.skipped.map(skip => skip.position))
-      and every skip in result.skipped { is_rightly_skipped(skip, left, right, search, known) }
+      and every skip in result.skipped {
+        is_rightly_skipped(skip, left, right.deduped(), search, known)
+      }
   }
 
   finding.check_search(search)
   check_order(left, :left)
   check_order(right, :right)
   clocks.check_marks(known)
-  finding.find_marks(left, right, search, known)
+  finding.find_marks(left, finding.distinct(right), search, known)
 }
 
 spec fn is_first_fall_of(left: [Int], right: [Int], side: Side, position: Int) -> Bool {

@@ -6,6 +6,7 @@ import ./nearpair {
   pair_by_with_marks, pair_keys, pair_keys_with_marks,
 }
 import ./src/clocks
+import ./src/finding
 import ./src/rules
 
 // If neither instrument missed an event, there's a pair for every event.
@@ -232,6 +233,11 @@ pub proof fn repeats_on_the_right_change_nothing(
   require every key in repeated { right.has(key) }
   claim if find_marks_with_known(left, right, search, known) returns found {
     find_marks_with_known(left, repeated, search, known) == found
+  }
+
+  if rules.is_ascending(right) {
+    same_members_sorted(right.deduped(), repeated.deduped(), (a, b) => a < b)
+    prove finding.distinct(right) == finding.distinct(repeated)
   }
 }
 

@@ -5,8 +5,9 @@ part finding_proof
 import ./choice
 import ./clocks { may_follow }
 import ./finding_rules {
-  fits_in, is_nearest_clash, has_candidate, has_rival, is_ambiguous, is_backed, is_best, is_covered,
-  is_valid, is_weak, starts_a_stretch, stretch_at, stretch_count, support, uncovered_count,
+  is_the_most, lefts_never_fall, fits_in, is_nearest_clash, has_candidate, has_rival, is_ambiguous,
+  is_backed, is_best, is_covered, is_valid, is_weak, starts_a_stretch, stretch_at, stretch_count,
+  support, uncovered_count,
 }
 import ./rules { are_in_order, is_ascending, is_strictly_ascending }
 import ./summary
@@ -98,6 +99,40 @@ pub spec fn is_from_a_stretch(
   }
 }
 
+// No more marks could be in order, of those that were found and kept and one from each stretch
+// that's backward.
+pub spec fn keeps_the_most(
+  found: FoundMarks,
+  left: [Int],
+  right: [Int],
+  search: Search,
+  known: [Mark],
+) -> Bool {
+  any guesses: List<Guess> {
+    (every guess in guesses { is_guess(guess, left, right, search, known) })
+      and (every mark in found.marks {
+        known.has(mark) or any guess in guesses { guess.mark == mark }
+      })
+      and (every skip in found.skipped {
+        skip.reason != :backward or any guess in guesses { guess.position == skip.position }
+      })
+      and is_the_most(found.marks.size - known.size, guesses.map(guess => guess.mark))
+  }
+}
+
+spec fn is_guess(guess: Guess, left: [Int], right: [Int], search: Search, known: [Mark]) -> Bool {
+  starts_a_stretch(guess.position, left.size, search.stretch_size)
+    and not is_covered(left, guess.position, search.stretch_size, known)
+    and is_backed(
+      guess.mark,
+      stretch_at(left, guess.position, search.stretch_size).deduped(),
+      right,
+      search,
+    )
+    and fits_in(guess.mark, known)
+}
+
+// `right` is the right list's `distinct` keys.
 pub fn find_marks(left: [Int], right: [Int], search: Search, known: [Mark]) -> FoundMarks {
   proved require is_ascending(left) and is_ascending(right)
   proved require is_valid(search) and are_in_order(known)
@@ -108,16 +143,35 @@ pub fn find_marks(left: [Int], right: [Int], search: Search, known: [Mark]) -> F
     known.has(mark) or is_from_a_stretch(mark, left, right, search, known)
   }
 
+  claim keeps_the_most(result, left, right, search, known)
   claim every skip in result.skipped { is_rightly_skipped(skip, left, right, search, known) }
+
   claim is_strictly_ascending(result.skipped.map(skip => skip.position))
   spec size = search.stretch_size
   claim result.marks.size - known.size + result.skipped.size
     == uncovered_count(left, stretch_count(left.size, size), size, known)
 
-  var (guesses, skipped) = search_stretches(left, distinct(right), search, known)
+  var (guesses, skipped) = search_stretches(left, right, search, known)
   marks = guesses.map(guess => guess.mark)
   kept = choice.longest_chain(marks)
-  for at in summary.unused_positions(marks.size, kept) {
+  dropped = summary.unused_positions(marks.size, kept)
+  spec early = skipped
+  for n, at in dropped {
+    invariant skipped.size == early.size + n
+    invariant every skip in skipped { is_rightly_skipped(skip, left, right, search, known) }
+
+    invariant every skip in skipped {
+      skip.reason != :backward or any guess in guesses { guess.position == skip.position }
+    }
+
+    invariant every skip in skipped {
+      every later in n..dropped.size { skip.position != guesses[dropped[later]].position }
+    }
+
+    invariant every j in 0..skipped.size {
+      every i in 0..j { skipped[i].position != skipped[j].position }
+    }
+
     skipped.push(SkippedStretch { position: guesses[at].position, reason: :backward })
   }
 
@@ -138,19 +192,59 @@ fn search_stretches(
   // `stet add` warns that the loop may not end, unless a plain `require` says this too.
   require search.stretch_size >= 1
 
+  claim every guess in result.0 { is_guess(guess, left, right, search, known) }
+  claim every skip in result.1 {
+    is_rightly_skipped(skip, left, right, search, known) and skip.reason != :backward
+  }
+
+  claim are_apart(result.0, result.1)
+  claim lefts_never_fall(result.0.map(guess => guess.mark))
+  spec size = search.stretch_size
+  claim result.0.size + result.1.size
+    == uncovered_count(left, stretch_count(left.size, size), size, known)
+
   // `passed` is how many of the known marks are before the stretch.
   var guesses = List<Guess>(), skipped = List<SkippedStretch>(), next: Size = 0, passed: Size = 0
   var searched = List<Int>(), outcome = Outcome.skips(:weak)
+  spec var done = 0
   while next < left.size {
+    invariant passed <= known.size
+    invariant passed == 0 or next == left.size or known[passed - 1].left < left[next]
+    invariant next == left.size or (starts_a_stretch(next, left.size, size) and next == done * size)
+    invariant next < left.size or done == stretch_count(left.size, size)
+    invariant guesses.size + skipped.size == uncovered_count(left, done, size, known)
+    invariant searched.is_empty() or is_outcome(outcome, searched, right, search)
+    invariant are_apart(guesses, skipped)
+    invariant lefts_never_fall(guesses.map(guess => guess.mark))
+    invariant every guess in guesses {
+      guess.position < next
+        and (next == left.size or guess.mark.left <= left[next])
+        and is_guess(guess, left, right, search, known)
+    }
+
+    invariant every skip in skipped {
+      skip.position < next
+        and skip.reason != :backward
+        and is_rightly_skipped(skip, left, right, search, known)
+    }
+
     decreases left.size - next
 
     // Leftovers join the last stretch.
     position = next
     is_last = (left.size - position) / 2 < search.stretch_size
     next = if is_last { left.size } else { position + search.stretch_size }
+    spec done += 1
 
     // A known mark at this stretch's last key stays ahead, since it may cover the next one too.
-    while passed < known.size and known[passed].left < left[position] { passed += 1 }
+    while passed < known.size and known[passed].left < left[position] {
+      invariant passed == 0 or known[passed - 1].left < left[position]
+
+      passed += 1
+    }
+
+    prove is_covered(left, position, size, known)
+      == (passed < known.size and known[passed].left <= left[next - 1])
     if known.get(passed) is some(ahead) and ahead.left <= left[next - 1] { continue }
 
     // A repeated key can fill many stretches, and they share one search.
@@ -160,6 +254,7 @@ fn search_stretches(
       searched = keys
     }
 
+    prove is_outcome(outcome, stretch_at(left, position, size).deduped(), right, search)
     mark = match outcome {
       :gives(mark) => mark
       :skips(reason) => {
@@ -167,6 +262,9 @@ fn search_stretches(
         continue
       }
     }
+
+    prove left[position] <= mark.left <= left[next - 1]
+    proof only_neighbors_can_be_nearest(mark, known, passed)
 
     // The known marks are in order, so any that it clashes with are all on one side of it, and
     // include its neighbor there.
@@ -183,16 +281,32 @@ fn search_stretches(
 }
 
 // Equal keys count once in finding.
-fn distinct(keys: [Int]) -> List<Int> {
+pub fn distinct(keys: [Int]) -> List<Int> {
+  proved require is_ascending(keys)
+  claim result == keys.deduped() and is_ascending(result)
+  claim every key in result { keys.has(key) }
+
   var once = copy keys
   once.dedup()
   once
 }
 
 fn merged(known: [Mark], found: [Mark]) -> List<Mark> {
+  proved require are_in_order(known) and are_in_order(found)
+  proved require every mark in found { fits_in(mark, known) }
+  claim are_in_order(result) and result.size == known.size + found.size
+  claim every mark in known { result.has(mark) }
+  claim every mark in result { known.has(mark) or found.has(mark) }
+
   var marks = List<Mark>(), passed: Size = 0
-  for mark in found {
+  for at, mark in found {
+    invariant passed <= known.size and marks.size == passed + at
+    invariant are_in_order(marks + known[passed..]) and are_in_order(marks + found[at..])
+
     while passed < known.size and known[passed].left < mark.left {
+      invariant passed <= known.size and marks.size == passed + at
+      invariant are_in_order(marks + known[passed..]) and are_in_order(marks + found[at..])
+
       marks.push(known[passed])
       passed += 1
     }

@@ -1,5 +1,28 @@
-// Why sliding one window over the sorted candidates gives every window's support.
+// Why each stretch is accounted for, and why sliding one window over the sorted candidates gives
+// every window's support.
 part of finding
+
+// Both lists are in order, and no stretch is in both.
+spec fn are_apart(guesses: [Guess], skipped: [SkippedStretch]) -> Bool {
+  is_strictly_ascending(guesses.map(guess => guess.position))
+    and is_strictly_ascending(skipped.map(skip => skip.position))
+    and every guess in guesses {
+      every skip in skipped { guess.position != skip.position }
+    }
+}
+
+proof fn only_neighbors_can_be_nearest(mark: Mark, known: [Mark], passed: Int) {
+  require are_in_order(known), 0 <= passed <= known.size
+  require passed == 0 or known[passed - 1].left < mark.left
+  require passed == known.size or mark.left < known[passed].left
+  claim if passed > 0 and not may_follow(mark, known[passed - 1]) {
+    is_nearest_clash(mark, known, passed - 1)
+  } else if passed < known.size and not may_follow(known[passed], mark) {
+    is_nearest_clash(mark, known, passed)
+  } else {
+    fits_in(mark, known)
+  }
+}
 
 spec fn is_outcome(outcome: Outcome, stretch: [Int], right: [Int], search: Search) -> Bool {
   match outcome {

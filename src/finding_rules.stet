@@ -1,5 +1,6 @@
 // The terms that the claims about finding marks are written in. None of this is compiled. A window
 // is named by its lowest difference, which is an i128 because it may be beyond an Int.
+import ./rules { are_in_order }
 import ./terms { Mark, Search }
 
 pub spec fn is_valid(search: Search) -> Bool {
@@ -102,3 +103,16 @@ pub spec fn is_nearest_clash(mark: Mark, known: [Mark], position: Int) -> Bool {
 }
 
 spec fn apart(a: Mark, b: Mark) -> Int { max(a.left - b.left, b.left - a.left) }
+
+pub spec fn lefts_never_fall(marks: [Mark]) -> Bool {
+  every j in 0..marks.size {
+    every i in 0..j { marks[i].left <= marks[j].left }
+  }
+}
+
+// No more than `count` of these marks can be put in order.
+pub spec fn is_the_most(count: Int, marks: [Mark]) -> Bool {
+  every rival: List<Mark> {
+    if are_in_order(rival) and every mark in rival { marks.has(mark) } { rival.size <= count }
+  }
+}

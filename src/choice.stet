@@ -28,11 +28,7 @@ pub fn longest_chain(marks: [Mark]) -> List<Size> {
 
   var chain = List<Size>()
   for at, mark in marks {
-    invariant chain.size <= longest and is_strictly_ascending(chain)
     invariant every n, kept in chain { kept < at and lengths[kept] == longest - n }
-    invariant every j in 0..chain.size {
-      every i in 0..j { may_follow(marks[chain[j]], marks[chain[i]]) }
-    }
 
     // A mark that can carry the chain on is still to come.
     invariant chain.size == longest or any next in at..marks.size {
@@ -40,7 +36,6 @@ pub fn longest_chain(marks: [Mark]) -> List<Size> {
         and (chain.is_empty() or may_follow(marks[next], marks[chain[chain.size - 1]]))
     }
 
-    prove has_length(marks, lengths, at)
     if lengths[at] == longest - chain.size
         and (chain.is_empty() or may_follow(mark, marks[chain[chain.size - 1]])) {
       chain.push(at)

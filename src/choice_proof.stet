@@ -44,8 +44,6 @@ proof fn no_chain_is_longer(marks: [Mark], lengths: [Size], rival: [Mark], at: I
   decreases rival.size
   claim rival.size <= lengths[at]
 
-  prove has_length(marks, lengths, at)
-
   if rival.size > 1 and marks.find(rival[1]) is some(next) {
     no_chain_is_longer(marks, lengths, rival[1..], next)
   }

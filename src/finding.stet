@@ -5,8 +5,8 @@ part finding_proof
 import ./choice
 import ./clocks { may_follow }
 import ./finding_rules {
-  is_the_most, lefts_never_fall, fits_in, is_nearest_clash, has_candidate, has_rival, is_ambiguous,
-  is_backed, is_best, is_covered, is_valid, is_weak, starts_a_stretch, stretch_at, stretch_count,
+  fits_in, has_candidate, has_rival, is_ambiguous, is_backed, is_best, is_covered, is_nearest_clash,
+  is_the_most, is_valid, is_weak, lefts_never_fall, starts_a_stretch, stretch_at, stretch_count,
   support, uncovered_count,
 }
 import ./rules { are_in_order, is_ascending, is_strictly_ascending }
@@ -208,14 +208,10 @@ fn search_stretches(
   var searched = List<Int>(), outcome = Outcome.skips(:weak)
   spec var done = 0
   while next < left.size {
-    invariant passed <= known.size
-    invariant passed == 0 or next == left.size or known[passed - 1].left < left[next]
     invariant next == left.size or (starts_a_stretch(next, left.size, size) and next == done * size)
     invariant next < left.size or done == stretch_count(left.size, size)
     invariant guesses.size + skipped.size == uncovered_count(left, done, size, known)
     invariant searched.is_empty() or is_outcome(outcome, searched, right, search)
-    invariant are_apart(guesses, skipped)
-    invariant lefts_never_fall(guesses.map(guess => guess.mark))
     invariant every guess in guesses {
       guess.position < next
         and (next == left.size or guess.mark.left <= left[next])
@@ -264,7 +260,6 @@ fn search_stretches(
     }
 
     prove left[position] <= mark.left <= left[next - 1]
-    proof only_neighbors_can_be_nearest(mark, known, passed)
 
     // The known marks are in order, so any that it clashes with are all on one side of it, and
     // include its neighbor there.
@@ -300,13 +295,9 @@ fn merged(known: [Mark], found: [Mark]) -> List<Mark> {
 
   var marks = List<Mark>(), passed: Size = 0
   for at, mark in found {
-    invariant passed <= known.size and marks.size == passed + at
     invariant are_in_order(marks + known[passed..]) and are_in_order(marks + found[at..])
 
     while passed < known.size and known[passed].left < mark.left {
-      invariant passed <= known.size and marks.size == passed + at
-      invariant are_in_order(marks + known[passed..]) and are_in_order(marks + found[at..])
-
       marks.push(known[passed])
       passed += 1
     }

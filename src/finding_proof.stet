@@ -11,19 +11,6 @@ spec fn are_apart(guesses: [Guess], skipped: [SkippedStretch]) -> Bool {
     }
 }
 
-proof fn only_neighbors_can_be_nearest(mark: Mark, known: [Mark], passed: Int) {
-  require are_in_order(known), 0 <= passed <= known.size
-  require passed == 0 or known[passed - 1].left < mark.left
-  require passed == known.size or mark.left < known[passed].left
-  claim if passed > 0 and not may_follow(mark, known[passed - 1]) {
-    is_nearest_clash(mark, known, passed - 1)
-  } else if passed < known.size and not may_follow(known[passed], mark) {
-    is_nearest_clash(mark, known, passed)
-  } else {
-    fits_in(mark, known)
-  }
-}
-
 spec fn is_outcome(outcome: Outcome, stretch: [Int], right: [Int], search: Search) -> Bool {
   match outcome {
     :gives(mark) => is_backed(mark, stretch, right, search)

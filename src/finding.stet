@@ -153,6 +153,13 @@ pub fn find_marks(left: [Int], right: [Int], search: Search, known: [Mark]) -> F
 
   var (guesses, skipped) = search_stretches(left, right, search, known)
   marks = guesses.map(guess => guess.mark)
+
+  // Usually nothing clashes, and this check is much quicker than choosing.
+  if every at in 1..marks.size { may_follow(marks[at], marks[at - 1]) } {
+    proof all_is_the_most(marks)
+    return FoundMarks { marks: merged(known, marks), skipped }
+  }
+
   kept = choice.longest_chain(marks)
   dropped = summary.unused_positions(marks.size, kept)
   spec early = skipped
@@ -205,7 +212,7 @@ fn search_stretches(
 
   // `passed` is how many of the known marks are before the stretch.
   var guesses = List<Guess>(), skipped = List<SkippedStretch>(), next: Size = 0, passed: Size = 0
-  var searched = List<Int>(), outcome = Outcome.skips(:weak)
+  var keys = List<Int>(), searched = List<Int>(), outcome = Outcome.skips(:weak)
   spec var done = 0
   while next < left.size {
     invariant next == left.size or (starts_a_stretch(next, left.size, size) and next == done * size)
@@ -243,11 +250,15 @@ fn search_stretches(
       == (passed < known.size and known[passed].left <= left[next - 1])
     if known.get(passed) is some(ahead) and ahead.left <= left[next - 1] { continue }
 
+    // Reusing `keys` matters when stretches are short, since `distinct` would allocate for each.
+    keys.clear()
+    keys.extend(left[position..next])
+    keys.dedup()
+
     // A repeated key can fill many stretches, and they share one search.
-    keys = distinct(left[position..next])
     if keys != searched {
       outcome = outcome_of(keys, right, search)
-      searched = keys
+      swap(edit searched, edit keys)
     }
 
     prove is_outcome(outcome, stretch_at(left, position, size).deduped(), right, search)
@@ -294,6 +305,7 @@ fn merged(known: [Mark], found: [Mark]) -> List<Mark> {
   claim every mark in result { known.has(mark) or found.has(mark) }
 
   var marks = List<Mark>(), passed: Size = 0
+  marks.reserve(known.size + found.size)
   for at, mark in found {
     invariant are_in_order(marks + known[passed..]) and are_in_order(marks + found[at..])
 

@@ -11,6 +11,17 @@ spec fn are_apart(guesses: [Guess], skipped: [SkippedStretch]) -> Bool {
     }
 }
 
+proof fn all_is_the_most(marks: [Mark]) {
+  claim is_the_most(marks.size, marks)
+
+  // A rival's marks all differ, so each is at its own position.
+  prove every rival: List<Mark> {
+    if are_in_order(rival) and every mark in rival { marks.has(mark) } { rival.size <= marks.size }
+  } by {
+    pigeonhole_in_range(rival, mark => marks.find(mark) else 0, 0, marks.size)
+  }
+}
+
 spec fn is_outcome(outcome: Outcome, stretch: [Int], right: [Int], search: Search) -> Bool {
   match outcome {
     :gives(mark) => is_backed(mark, stretch, right, search)

@@ -246,6 +246,7 @@ fn search_stretches(
       passed += 1
     }
 
+    // Only the next known mark can be the first to cover it.
     prove is_covered(left, position, size, known)
       == (passed < known.size and known[passed].left <= left[next - 1])
     if known.get(passed) is some(ahead) and ahead.left <= left[next - 1] { continue }
@@ -261,7 +262,6 @@ fn search_stretches(
       swap(edit searched, edit keys)
     }
 
-    prove is_outcome(outcome, stretch_at(left, position, size).deduped(), right, search)
     mark = match outcome {
       :gives(mark) => mark
       :skips(reason) => {

@@ -4,16 +4,7 @@ import nearpair {
   Tolerance, find_marks, find_marks_by, pair_keys, pair_keys_with_marks,
 }
 import random
-
-const lowest = Int.min_value()
-const highest = Int.max_value()
-
-fn found(marks: [(Int, Int)], skipped: [(Size, SkipReason)] = []) -> FoundMarks {
-  FoundMarks {
-    marks: marks.map(((left, right)) => Mark { left, right }),
-    skipped: skipped.map(((position, reason)) => SkippedStretch { position, reason }),
-  }
-}
+import ./helpers { expect_each_key_asked_once, found, highest, lowest }
 
 test "marks are found for a drifting clock, and the lists are then paired by them" {
   left = [0, 100, 250, 450, 700, 1000, 1350]
@@ -148,24 +139,10 @@ test "the messages about a search say what's wrong with it" {
 
 test "finding takes any items, and asks for each key once, even if it's refused" {
   search = Search { least: -17, most: -17, width: each(0, -1), stretch_size: 1 }
-  var asked_left = List<Int>(), asked_right = List<Text>()
-  guess = find_marks_by(
-    [1, 2],
-    ["a", "abc"],
-    number => {
-      asked_left.push(number)
-      10 * number
-    },
-    word => {
-      asked_right.push(word)
-      word.size
-    },
-    search,
-  ) catch InvalidSearch(_) {
-    found([])
-  }
+  guess = expect_each_key_asked_once((left, right, left_key, right_key) => {
+    find_marks_by(left, right, left_key, right_key, search) catch InvalidSearch(_) { found([]) }
+  })
 
-  expect asked_left == [1, 2] and asked_right == ["a", "abc"]
   expect guess == if search.width == 0 { found([(20, 3)], [(0, :weak)]) } else { found([]) }
 }
 

@@ -4,6 +4,7 @@ import nearpair {
   find_marks_with_known, pair_keys_with_marks,
 }
 import random
+import ./helpers { put_in_order }
 
 data Candidate { item: Int, difference: i128, mark: Mark }
 
@@ -188,14 +189,6 @@ test "events that are logged several times give the model's marks" (seed: u64) {
   }
 }
 
-// Marks in an order that pairing accepts, from as many of these keys as that allows.
-fn marks_from(left: [Int], right: [Int]) -> List<Mark> {
-  var lefts = left.sorted()
-  lefts.dedup()
-  rights = right.sorted()
-  List.filled_by(min(lefts.size, rights.size), at => Mark { left: lefts[at], right: rights[at] })
-}
-
 fn check_with_known(left: [Int], right: [Int], search: Search, known: [Mark]) {
   found = find_marks_with_known(left, right, search, known)
   expect found == model_find(left, right, search, known)
@@ -209,7 +202,7 @@ test "any known marks give the model's answer, unless pairing would refuse them"
   any_marks: List<Mark>,
 ) {
   search = Search { least: Int.min_value(), most: Int.max_value(), width: 3, stretch_size: 2 }
-  known = each(any_marks, marks_from(any_marks.map(m => m.left), any_marks.map(m => m.right)))
+  known = each(any_marks, put_in_order(any_marks))
   _ = pair_keys_with_marks([], [], Tolerance.either_way(0), known) catch MarkOutOfOrder(problem) {
     expect find_marks_with_known(left.sorted(), right.sorted(), search, known) fails MarkOutOfOrder(
       ours
@@ -228,7 +221,7 @@ test "known marks that are close to the found ones give the model's answer" (see
     left = List.filled_by(rng.below(20), _ => rng.below(span)).sorted()
     right = left.filter_map(key => if rng.below(6) > 0 { key + 5 + rng.below(2) } else { none })
     lefts = List.filled_by(rng.below(6), _ => rng.below(span + 6) - 3)
-    known = marks_from(lefts, lefts.map(key => key + rng.below(31) - 10))
+    known = put_in_order(lefts.map(key => Mark { left: key, right: key + rng.below(31) - 10 }))
     search = Search { least: 4, most: 6 + rng.below(4), width: 2, stretch_size: 1 + rng.below(4) }
     check_with_known(left, right.sorted(), search, known)
   }
@@ -247,6 +240,6 @@ test "passages that are heard in any order give the model's answer" (seed: u64) 
   check_against_model(left, right.sorted(), search)
 
   lefts = List.filled_by(1 + rng.below(3), _ => 500 * rng.below(24))
-  known = marks_from(lefts, lefts.map(_ => 500 * rng.below(16)))
+  known = put_in_order(lefts.map(key => Mark { left: key, right: 500 * rng.below(16) }))
   check_with_known(left, right.sorted(), search, known)
 }

@@ -3,26 +3,15 @@ import nearpair {
   FoundMarks, InvalidSearch, Mark, MarkOutOfOrder, OutOfOrder, Search, SkipReason, SkippedStretch,
   Tolerance, find_marks_by_with_known, find_marks_with_known, pair_keys_with_marks,
 }
-
-const lowest = Int.min_value()
-const highest = Int.max_value()
+import ./helpers { expect_each_key_asked_once, found, highest, lowest, marks_at }
 
 // The stretches are from 0 to 250, and from 450 to 1350.
 const sent = [0, 100, 250, 450, 700, 1000, 1350]
 const heard = [400, 502, 651, 860, 1412, 1763]
 const usual = Search { least: 0, most: 500, width: 4, stretch_size: 3 }
 
-fn marks(keys: [(Int, Int)]) -> List<Mark> { keys.map(((left, right)) => Mark { left, right }) }
-
-fn found(keys: [(Int, Int)], skipped: [(Size, SkipReason)] = []) -> FoundMarks {
-  FoundMarks {
-    marks: marks(keys),
-    skipped: skipped.map(((position, reason)) => SkippedStretch { position, reason }),
-  }
-}
-
 fn knowing(keys: [(Int, Int)]) -> FoundMarks {
-  find_marks_with_known(sent, heard, usual, marks(keys))
+  find_marks_with_known(sent, heard, usual, marks_at(keys))
 }
 
 test "known marks come back with the found ones, even from outside the items and the search" {
@@ -51,20 +40,20 @@ test "a known mark between two stretches covers neither, and the lists are paire
 test "an ambiguous stretch is only listed as skipped if it isn't covered" {
   (left, right) = ([0, 100, 200, 300], [30, 130, 230, 330])
   search = Search { least: 0, most: 150, width: 2, stretch_size: 4 }
-  expect find_marks_with_known(left, right, search, marks([(150, 180)])) == found([(150, 180)])
-  expect find_marks_with_known(left, right, search, marks([(301, 331)]))
+  expect find_marks_with_known(left, right, search, marks_at([(150, 180)])) == found([(150, 180)])
+  expect find_marks_with_known(left, right, search, marks_at([(301, 331)]))
     == found([(301, 331)], [(0, :ambiguous)])
 }
 
 test "one known mark covers every stretch that has its key" {
   (left, right) = ([0, 10, 10, 20, 30, 40], [5, 15, 15, 25, 35, 45])
   search = Search { least: 0, most: 8, width: 0, stretch_size: 2 }
-  expect find_marks_with_known(left, right, search, marks([(10, 14)]))
+  expect find_marks_with_known(left, right, search, marks_at([(10, 14)]))
     == found([(10, 14), (30, 35)])
 }
 
 test "known marks come back even if a list is empty" {
-  known = marks([(0, 400)])
+  known = marks_at([(0, 400)])
   expect find_marks_with_known([], heard, usual, known) == found([(0, 400)])
   expect find_marks_with_known(sent, [], usual, known) == found([(0, 400)], [(3, :weak)])
 }
@@ -97,16 +86,17 @@ test "a mark that's dropped, or whose stretch is covered, doesn't hold back the 
   // With no known marks, (0, 50) is kept, and (20, 45) is backward.
   (left, right) = ([0, 10, 20, 23], [45, 48, 50, 60])
   search = Search { least: 25, most: 50, width: 0, stretch_size: 2 }
-  expect find_marks_with_known(left, right, search, marks([(30, 49)]))
+  expect find_marks_with_known(left, right, search, marks_at([(30, 49)]))
     == found([(20, 45), (30, 49)], [(0, :overruled(0))])
-  expect find_marks_with_known(left, right, search, marks([(5, 30)])) == found([(5, 30), (20, 45)])
+  expect find_marks_with_known(left, right, search, marks_at([(5, 30)]))
+    == found([(5, 30), (20, 45)])
 }
 
 test "a mark that clashes with a known one takes no part in choosing among the rest" {
   left = [0, 11, 30, 100, 150, 220, 300, 390, 500, 520, 545, 580]
   right = [105, 155, 225, 305, 395, 505, 525, 550, 585, 900, 911, 930]
   search = Search { least: 0, most: 1000, width: 0, stretch_size: 3 }
-  known = marks([(-10, 200)])
+  known = marks_at([(-10, 200)])
   expect find_marks_with_known(left[..9], right[..6] + right[9..], search, known)
     == found([(-10, 200), (11, 911)], [(3, :overruled(0)), (6, :backward)])
   expect find_marks_with_known(left, right, search, known)
@@ -122,7 +112,7 @@ test "known marks can be as large as an Int" {
 
 test "known marks that are out of order are refused, after the search and the lists" {
   (known, position) =
-    each((marks([(0, 400), (100, 502), (100, 503)]), 2), (marks([(0, 400), (2000, 399)]), 1))
+    each((marks_at([(0, 400), (100, 502), (100, 503)]), 2), (marks_at([(0, 400), (2000, 399)]), 1))
   left: List<Int> = each(copy sent[..], [])
   expect find_marks_with_known(left, heard, usual, known) fails MarkOutOfOrder { position: at }
     and at == position
@@ -142,25 +132,14 @@ test "known marks that are out of order are refused, after the search and the li
 
 test "it takes any items, and asks for each key once, even if the known marks are refused" {
   search = Search { least: -17, most: -17, width: 0, stretch_size: 1 }
-  known = marks([(10, 1), (each(30, 10), 9)])
-  var asked_left = List<Int>(), asked_right = List<Text>()
-  guess = find_marks_by_with_known(
-    [1, 2],
-    ["a", "abc"],
-    number => {
-      asked_left.push(number)
-      10 * number
-    },
-    word => {
-      asked_right.push(word)
-      word.size
-    },
-    search,
-    known,
-  ) catch MarkOutOfOrder { position: 1 } {
-    found([])
-  }
+  known = marks_at([(10, 1), (each(30, 10), 9)])
+  guess = expect_each_key_asked_once((left, right, left_key, right_key) => {
+    find_marks_by_with_known(
+      left, right, left_key, right_key, search, known,
+    ) catch MarkOutOfOrder { position: 1 } {
+      found([])
+    }
+  })
 
-  expect asked_left == [1, 2] and asked_right == ["a", "abc"]
   expect guess == if known[1].left == 30 { found([(10, 1), (20, 3), (30, 9)]) } else { found([]) }
 }

@@ -5,12 +5,9 @@ import nearpair {
   expected_keys, pair_by_with_marks, pair_keys, pair_keys_with_marks,
 }
 import random
+import ./helpers { expect_each_key_asked_once, highest, lowest, marks_at, put_in_order }
 
-const lowest = Int.min_value()
-const highest = Int.max_value()
 const exact = Tolerance { early: 0, late: 0 }
-
-fn marks_at(keys: [(Int, Int)]) -> List<Mark> { keys.map(((left, right)) => Mark { left, right }) }
 
 test "a key is on the line between two marks, and is shifted beyond them" {
   marks = marks_at([(0, 400), (1000, 1410)])
@@ -142,14 +139,6 @@ test "a left key that falls is refused, even if its expected key doesn't fall" {
   }
 }
 
-// Marks that are in order, made from any keys.
-fn in_order(marks: [Mark]) -> List<Mark> {
-  var lefts = marks.map(mark => mark.left).sorted()
-  lefts.dedup()
-  rights = marks.map(mark => mark.right).sorted()
-  List.filled_by(lefts.size, at => Mark { left: lefts[at], right: rights[at] })
-}
-
 // A slow version that's written from the ticket's words. It's none if the key doesn't fit.
 fn model_expected_key(key: Int, marks: [Mark]) -> Int? {
   for at in 1..marks.size {
@@ -167,7 +156,7 @@ fn model_expected_key(key: Int, marks: [Mark]) -> Int? {
 fn gap(from: Int, to: Int) -> Integer { Integer.from_int(to).sub_int(from) }
 
 test "any key is expected where the model says" (key: Int, any_marks: List<Mark>) {
-  marks = in_order(any_marks)
+  marks = put_in_order(any_marks)
   if model_expected_key(key, marks) is some(expected) {
     expect expected_key(key, marks) == expected
   } else {
@@ -197,7 +186,7 @@ test "any keys are paired as the model's expected keys are" (
   tolerance: Tolerance,
   marks: List<Mark>,
 ) {
-  check_against_model(left.sorted(), right.sorted(), tolerance, in_order(marks))
+  check_against_model(left.sorted(), right.sorted(), tolerance, put_in_order(marks))
 }
 
 test "crowded keys and marks are paired as the model's expected keys are" (seed: u64) {
@@ -210,30 +199,19 @@ test "crowded keys and marks are paired as the model's expected keys are" (seed:
     left,
     right,
     Tolerance { early: rng.below(5), late: rng.below(5) },
-    in_order(marks),
+    put_in_order(marks),
   )
 }
 
 test "pairing by marks takes any items, and asks for each key once, even if it's refused" {
   marks = each(marks_at([(10, 3)]), marks_at([(10, 3), (10, 3)]))
-  var asked_left = List<Int>(), asked_right = List<Text>()
-  pairs = pair_by_with_marks(
-    [1, 2],
-    ["a", "abc"],
-    number => {
-      asked_left.push(number)
-      10 * number
-    },
-    word => {
-      asked_right.push(word)
-      word.size
-    },
-    exact,
-    marks,
-  ).pairs catch MarkOutOfOrder { position: 1 } {
-    List<Pair>()
-  }
+  pairs = expect_each_key_asked_once((left, right, left_key, right_key) => {
+    pair_by_with_marks(
+      left, right, left_key, right_key, exact, marks,
+    ).pairs catch MarkOutOfOrder { position: 1 } {
+      List<Pair>()
+    }
+  })
 
-  expect asked_left == [1, 2] and asked_right == ["a", "abc"]
   expect pairs == if marks.size == 1 { [Pair { left: 0, right: 1, offset: 0 }] } else { [] }
 }

@@ -32,31 +32,31 @@ fn check_pairing(shape: Str, left: [Int], marks: [Mark], expected_keys: [Int]) {
   })
 }
 
-fn check_finding(shape: Str, left: [Int], right: [Int], search: Search, expected: FoundMarks) {
-  within_a_minute(shape, () => {
-    start = Clock.monotonic()
-    found = nearpair.find_marks(left, right, search)
-    Console.print("{shape}: {found.marks.size} marks in {Clock.monotonic() - start}")
-
-    by_keys = nearpair.find_marks_by(left, right, key => key, key => key, search)
-    if found != expected or by_keys != expected { fail WrongAnswer { shape } }
-  })
-}
-
-fn check_known(
+// With no known marks, this tries the two calls that don't take any.
+fn check_finding(
   shape: Str,
   left: [Int],
   right: [Int],
   search: Search,
-  known: [Mark],
   expected: FoundMarks,
+  known: [Mark] = [],
 ) {
   within_a_minute(shape, () => {
     start = Clock.monotonic()
-    found = nearpair.find_marks_with_known(left, right, search, known)
+    found = if known.is_empty() {
+      nearpair.find_marks(left, right, search)
+    } else {
+      nearpair.find_marks_with_known(left, right, search, known)
+    }
+
     Console.print("{shape}: {found.marks.size} marks in {Clock.monotonic() - start}")
 
-    by_keys = nearpair.find_marks_by_with_known(left, right, key => key, key => key, search, known)
+    by_keys = if known.is_empty() {
+      nearpair.find_marks_by(left, right, key => key, key => key, search)
+    } else {
+      nearpair.find_marks_by_with_known(left, right, key => key, key => key, search, known)
+    }
+
     if found != expected or by_keys != expected { fail WrongAnswer { shape } }
   })
 }
@@ -208,25 +208,37 @@ fn check_known_marks(size: Size) {
 
   between = left.map(key => Mark { left: key + 5, right: key + 8 })
   both = List.filled_by(2 * size, i => Mark { left: 5 * i, right: 5 * i + 3 })
-  check_known("known marks between the items", left, right, singly, between, FoundMarks {
-    marks: both,
-    skipped: [],
-  })
+  check_finding(
+    "known marks between the items",
+    left,
+    right,
+    singly,
+    FoundMarks { marks: both, skipped: [] },
+    known: between,
+  )
 
   // They're all after the last item, and their right keys are before the first.
   clashing = left.map(key => Mark { left: key + 10 * size, right: 0 })
-  check_known("known marks that clash with all", left, right, singly, clashing, FoundMarks {
-    marks: clashing,
-    skipped: all_skipped(size, singly, :overruled(0)),
-  })
+  check_finding(
+    "known marks that clash with all",
+    left,
+    right,
+    singly,
+    FoundMarks { marks: clashing, skipped: all_skipped(size, singly, :overruled(0)) },
+    known: clashing,
+  )
 
   // Every item is a candidate of every other, so searching these stretches would take hours.
   covering = left.map(key => Mark { left: key, right: key + 4 })
   widest = Search { ..singly, least: -10 * size, most: 10 * size }
-  check_known("known marks that cover all", left, right, widest, covering, FoundMarks {
-    marks: covering,
-    skipped: [],
-  })
+  check_finding(
+    "known marks that cover all",
+    left,
+    right,
+    widest,
+    FoundMarks { marks: covering, skipped: [] },
+    known: covering,
+  )
 }
 
 fn main() {

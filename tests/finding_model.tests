@@ -1,4 +1,4 @@
-// Compares finding marks with a slow, plain version that's written from the tickets' words.
+// Compares finding marks with a slow, plain version that's written from README.md's steps.
 import nearpair {
   FoundMarks, Mark, MarkOutOfOrder, Search, SkipReason, SkippedStretch, Tolerance, find_marks,
   find_marks_with_known, pair_keys_with_marks,

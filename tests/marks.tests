@@ -1,11 +1,9 @@
-// Expected keys, and pairing by them.
-import big { Integer }
+// Expected keys, and pairing by them, on cases whose answers are known.
 import nearpair {
-  ExpectedKeyOutOfRange, Mark, MarkOutOfOrder, OutOfOrder, Pair, Pairing, Tolerance, expected_key,
-  expected_keys, pair_by_with_marks, pair_keys, pair_keys_with_marks,
+  ExpectedKeyOutOfRange, MarkOutOfOrder, OutOfOrder, Pair, Pairing, Tolerance, expected_key,
+  expected_keys, pair_by_with_marks, pair_keys_with_marks,
 }
-import random
-import ./helpers { expect_each_key_asked_once, highest, lowest, marks_at, put_in_order }
+import ./helpers { expect_each_key_asked_once, highest, lowest, marks_at }
 
 const exact = Tolerance { early: 0, late: 0 }
 
@@ -137,70 +135,6 @@ test "a left key that falls is refused, even if its expected key doesn't fall" {
     side: :left,
     position: 1,
   }
-}
-
-// A slow version that's written from the ticket's words. It's none if the key doesn't fit.
-fn model_expected_key(key: Int, marks: [Mark]) -> Int? {
-  for at in 1..marks.size {
-    (from, to) = (marks[at - 1], marks[at])
-    if from.left <= key <= to.left {
-      weighted = gap(key, to.left).mul_int(from.right).add(gap(from.left, key).mul_int(to.right))
-      return weighted.div_rounded(gap(from.left, to.left), :floor)?.to_int()
-    }
-  }
-
-  nearest = marks.min_by(mark => (i128(mark.left) - key).abs()) else return key
-  gap(nearest.left, nearest.right).add_int(key).to_int()
-}
-
-fn gap(from: Int, to: Int) -> Integer { Integer.from_int(to).sub_int(from) }
-
-test "any key is expected where the model says" (key: Int, any_marks: List<Mark>) {
-  marks = put_in_order(any_marks)
-  if model_expected_key(key, marks) is some(expected) {
-    expect expected_key(key, marks) == expected
-  } else {
-    expect expected_key(key, marks) fails ExpectedKeyOutOfRange { position: 0 }
-  }
-}
-
-fn check_against_model(left: [Int], right: [Int], tolerance: Tolerance, marks: [Mark]) {
-  if left.find_where(key => model_expected_key(key, marks) is none) is some(position) {
-    expect pair_keys_with_marks(left, right, tolerance, marks) fails ExpectedKeyOutOfRange {
-      position,
-    }
-
-    expect expected_keys(left, marks) fails ExpectedKeyOutOfRange { position: at }
-      and at == position
-  } else {
-    expected = left.filter_map(key => model_expected_key(key, marks))
-    expect expected_keys(left, marks) == expected
-    expect pair_keys_with_marks(left, right, tolerance, marks)
-      == pair_keys(expected, right, tolerance)
-  }
-}
-
-test "any keys are paired as the model's expected keys are" (
-  left: List<Int>,
-  right: List<Int>,
-  tolerance: Tolerance,
-  marks: List<Mark>,
-) {
-  check_against_model(left.sorted(), right.sorted(), tolerance, put_in_order(marks))
-}
-
-test "crowded keys and marks are paired as the model's expected keys are" (seed: u64) {
-  var rng = random.new(seed)
-  left = List.filled_by(rng.below(40), _ => rng.below(100) - 50).sorted()
-  right = List.filled_by(rng.below(40), _ => rng.below(100) - 50).sorted()
-  marks =
-    List.filled_by(rng.below(20), _ => Mark { left: rng.below(80) - 40, right: rng.below(80) - 40 })
-  check_against_model(
-    left,
-    right,
-    Tolerance { early: rng.below(5), late: rng.below(5) },
-    put_in_order(marks),
-  )
 }
 
 test "pairing by marks takes any items, and asks for each key once, even if it's refused" {

@@ -1,4 +1,4 @@
-// Compares the package with slow, plain versions that are written from the spec's words.
+// Compares pairing without marks with slow, plain versions that are written from SPEC.md's words.
 import nearpair { Pair, Pairing, Tolerance, pair_keys }
 import random
 

@@ -9,14 +9,15 @@ must not panic
 import ./src/clocks
 import ./src/finding { is_from_a_stretch, is_rightly_skipped, keeps_the_most }
 import ./src/finding_rules { is_valid, stretch_count, uncovered_count }
+import ./src/medians
 import ./src/parts
+import ./src/positions
 import ./src/rules {
   all_fit, are_in_order, expected_at, fits, has_earliest_items, is_first_break, is_first_misfit,
   is_allowed, is_ascending, is_first_fall, is_median, is_strictly_ascending, is_the_rest,
   is_unbeaten,
 }
-import ./src/summary
-import ./src/table
+import ./src/table_proof
 import ./src/terms
 import ./src/ties
 
@@ -119,12 +120,12 @@ pub fn pair_keys(left: [Int], right: [Int], tolerance: Tolerance) -> Pairing fai
   spec found = pairs
   ties.prefer_earliest(left, right, edit pairs)
   proof ties.first_unused_items_are_earliest(left, right, tolerance, found, pairs)
-  proof table.best_is_unbeaten(left, right, tolerance, pairs)
+  proof table_proof.best_is_unbeaten(left, right, tolerance, pairs)
 
   Pairing {
-    unmatched_left: summary.unused_positions(left.size, pairs.map(pair => pair.left)),
-    unmatched_right: summary.unused_positions(right.size, pairs.map(pair => pair.right)),
-    median_offset: summary.median(pairs.map(pair => pair.offset)),
+    unmatched_left: positions.unused_positions(left.size, pairs.map(pair => pair.left)),
+    unmatched_right: positions.unused_positions(right.size, pairs.map(pair => pair.right)),
+    median_offset: medians.median_of(pairs.map(pair => pair.offset)),
     pairs,
   }
 }

@@ -9,8 +9,8 @@ import ./finding_rules {
   is_the_most, is_valid, is_weak, lefts_never_fall, starts_a_stretch, stretch_at, stretch_count,
   support, uncovered_count,
 }
+import ./positions
 import ./rules { are_in_order, is_ascending, is_strictly_ascending }
-import ./summary
 import ./terms { Mark, Search }
 
 pub type InvalidSearch = least_above_most | negative_width | size_below_one
@@ -161,7 +161,7 @@ pub fn find_marks(left: [Int], right: [Int], search: Search, known: [Mark]) -> F
   }
 
   kept = choice.longest_chain(marks)
-  dropped = summary.unused_positions(marks.size, kept)
+  dropped = positions.unused_positions(marks.size, kept)
   spec early = skipped
   for n, at in dropped {
     invariant skipped.size == early.size + n

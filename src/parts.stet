@@ -2,10 +2,10 @@
 
 part parts_proof
 
-import ./earliest
+import ./earliest_proof
 import ./rules { has_earliest_keys, is_allowed, is_ascending }
 import ./sweep
-import ./table { Table, is_needed, needs_latest, table_for, worth_of }
+import ./table_proof { Table, is_needed, needs_latest, table_for, worth_of }
 import ./terms { Pair, Tolerance }
 
 // Returns the pairs of a best pairing, in order.
@@ -46,7 +46,7 @@ pub fn best_pairs(left: [Int], right: [Int], tolerance: Tolerance) -> List<Pair>
 
   proof later_rights_add_nothing(table, i, j, i, right.size)
   proof later_lefts_add_nothing(table, i, j, left.size, j)
-  proof earliest.needed_pairs_have_earliest_keys(left, right, tolerance, pairs)
+  proof earliest_proof.needed_pairs_have_earliest_keys(left, right, tolerance, pairs)
   pairs
 }
 

@@ -9,7 +9,7 @@
 part sweep_proof
 
 import ./rules { is_allowed, is_allowed_pair, is_ascending }
-import ./table {
+import ./table_proof {
   Table, flipping_keeps_best, is_needed, more_items_never_hurt, needed_left_is_paired,
   needed_right_is_paired, needs_latest, table_for, worth, worth_of,
 }

@@ -1,5 +1,5 @@
-// Works out what a pairing reports besides its pairs.
-import ./rules { is_median, is_strictly_ascending, is_the_rest }
+// Lists the positions that a choice leaves out, such as unmatched items or dropped marks.
+import ./rules { is_strictly_ascending, is_the_rest }
 
 // The positions below `size` that aren't in `used`, which is strictly increasing.
 pub fn unused_positions(size: Size, used: [Size]) -> List<Size> {
@@ -17,17 +17,4 @@ pub fn unused_positions(size: Size, used: [Size]) -> List<Size> {
   }
 
   unused
-}
-
-// The middle number, or the lower of the middle two. It's none if there are no numbers.
-pub fn median(take numbers: List<Int>) -> Int? {
-  claim if result is some(middle) {
-    is_median(old numbers, middle)
-  } else {
-    (old numbers).is_empty()
-  }
-
-  if numbers.is_empty() { return none }
-  numbers.sort_by_int(number => number)
-  numbers[(numbers.size - 1) / 2]
 }

@@ -7,7 +7,7 @@
 // later item, and that item has no partner as near with an earlier key. So the sweep's pairing
 // already had the earlier keys.
 import ./rules { has_earliest_keys, is_allowed, is_allowed_pair, is_as_good, is_ascending }
-import ./table { Table, is_needed, more_items_never_hurt, table_for, worth_of }
+import ./table_proof { Table, is_needed, more_items_never_hurt, table_for, worth_of }
 import ./terms { Pair, Tolerance }
 
 // The most that a pairing is worth if it ends by pairing left item i with right item j.

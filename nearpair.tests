@@ -11,6 +11,25 @@ test "more pairs are better than nearer ones" {
   expect positions([0, 10], [10, 20], Tolerance.either_way(10)) == [(0, 0), (1, 1)]
 }
 
+// README.md warns of this.
+test "a tolerance as wide as the gap between events shifts every pair by a whole event" {
+  left = List.filled_by(9, at => 100 * at)
+  right = left.map(key => key + 100)
+  expect pair_keys(left, right, Tolerance.either_way(99)) == Pairing {
+    pairs: List.filled_by(8, at => Pair { left: at + 1, right: at, offset: 0 }),
+    unmatched_left: [0],
+    unmatched_right: [8],
+    median_offset: 0,
+  }
+
+  expect pair_keys(left, right, Tolerance.either_way(100)) == Pairing {
+    pairs: List.filled_by(9, at => Pair { left: at, right: at, offset: 100 }),
+    unmatched_left: [],
+    unmatched_right: [],
+    median_offset: 100,
+  }
+}
+
 test "the nearest partner wins, and not the first that fits" {
   expect positions([10], [6, 9, 12], Tolerance.either_way(5)) == [(0, 1)]
 }

@@ -4,7 +4,7 @@ import nearpair {
   Tolerance, find_marks, find_marks_by, pair_keys, pair_keys_with_marks,
 }
 import random
-import ./helpers { expect_each_key_asked_once, found, highest, lowest }
+import ./helpers { expect_each_key_asked_once, found, highest, lowest, pairs_of }
 
 test "marks are found for a drifting clock, and the lists are then paired by them" {
   left = [0, 100, 250, 450, 700, 1000, 1350]
@@ -13,8 +13,7 @@ test "marks are found for a drifting clock, and the lists are then paired by the
   expect guess == found([(250, 651), (1000, 1412)])
 
   pairing = pair_keys_with_marks(left, right, Tolerance.either_way(10), guess.marks)
-  expect pairing.pairs.map(pair => (Int(pair.left), Int(pair.right), pair.offset))
-    == [(0, 0, -1), (1, 1, 1), (2, 2, 0), (3, 3, 7), (5, 4, 0), (6, 5, 1)]
+  expect pairs_of(pairing) == [(0, 0, -1), (1, 1, 1), (2, 2, 0), (3, 3, 7), (5, 4, 0), (6, 5, 1)]
   expect pairing.unmatched_left == [4] and pairing.median_offset == 0
 }
 
@@ -73,6 +72,28 @@ test "of two marks that clash, the later one is dropped" {
   }) == found([(0, 50)], [(2, :backward)])
 }
 
+test "a key that fills several stretches gives one mark, and the other stretches are backward" {
+  search = Search { least: 0, most: 9, width: 0, stretch_size: 2 }
+  expect find_marks([0, 0, 0, 0, 0, 20, 20, 20], [5, 25], search)
+    == found([(0, 5), (20, 25)], [(2, :backward), (4, :backward)])
+}
+
+test "two marks may share a right key, though only one of their items is then paired" {
+  (left, right) = ([0, 10], [20])
+  guess = find_marks(left, right, Search { least: 0, most: 20, width: 0, stretch_size: 1 })
+  expect guess == found([(0, 20), (10, 20)])
+
+  pairing = pair_keys_with_marks(left, right, Tolerance.either_way(0), guess.marks)
+  expect pairs_of(pairing) == [(0, 0, 0)] and pairing.unmatched_left == [1]
+}
+
+test "of choices that keep as many marks and begin alike, the earliest later stretches win" {
+  left = [0, 11, 100, 112, 200, 213, 300, 314, 400, 415]
+  right = [500, 511, 600, 613, 700, 712, 800, 815, 900, 914]
+  expect find_marks(left, right, Search { least: 0, most: 1000, width: 0, stretch_size: 2 })
+    == found([(0, 500), (100, 700), (300, 900)], [(4, :backward), (8, :backward)])
+}
+
 test "one wrong mark doesn't throw out the good ones after it" {
   left = [0, 11, 30, 100, 150, 220, 300, 390, 500]
   right = [105, 155, 225, 305, 395, 505, 900, 911, 930]
@@ -81,8 +102,7 @@ test "one wrong mark doesn't throw out the good ones after it" {
   expect guess == found([(150, 155), (390, 395)], [(0, :backward)])
 
   pairing = pair_keys_with_marks(left, right, Tolerance.either_way(5), guess.marks)
-  expect pairing.pairs.map(pair => (Int(pair.left), Int(pair.right), pair.offset))
-    == [(3, 0, 0), (4, 1, 0), (5, 2, 0), (6, 3, 0), (7, 4, 0), (8, 5, 0)]
+  expect pairs_of(pairing) == [(3, 0, 0), (4, 1, 0), (5, 2, 0), (6, 3, 0), (7, 4, 0), (8, 5, 0)]
 
   // Against just one good mark it's a tie, which goes to the earlier stretch.
   expect find_marks(left[..6], right, search) == found([(11, 911)], [(3, :backward)])

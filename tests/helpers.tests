@@ -1,5 +1,5 @@
 // What the test files in this folder share.
-import nearpair { FoundMarks, Mark, SkipReason, SkippedStretch }
+import nearpair { FoundMarks, Mark, Pairing, SkipReason, SkippedStretch }
 
 pub const lowest = Int.min_value()
 pub const highest = Int.max_value()
@@ -13,6 +13,11 @@ pub fn found(marks: [(Int, Int)], skipped: [(Size, SkipReason)] = []) -> FoundMa
     marks: marks_at(marks),
     skipped: skipped.map(((position, reason)) => SkippedStretch { position, reason }),
   }
+}
+
+// Each pair's left position, right position and offset.
+pub fn pairs_of(pairing: Pairing) -> List<(Int, Int, Int)> {
+  pairing.pairs.map(pair => (Int(pair.left), Int(pair.right), pair.offset))
 }
 
 // Marks in an order that pairing accepts, from as many of these marks' keys as that allows.

@@ -3,7 +3,7 @@ import nearpair {
   FoundMarks, InvalidSearch, Mark, MarkOutOfOrder, OutOfOrder, Search, SkipReason, SkippedStretch,
   Tolerance, find_marks_by_with_known, find_marks_with_known, pair_keys_with_marks,
 }
-import ./helpers { expect_each_key_asked_once, found, highest, lowest, marks_at }
+import ./helpers { expect_each_key_asked_once, found, highest, lowest, marks_at, pairs_of }
 
 // The stretches are from 0 to 250, and from 450 to 1350.
 const sent = [0, 100, 250, 450, 700, 1000, 1350]
@@ -31,8 +31,7 @@ test "a known mark between two stretches covers neither, and the lists are paire
   expect guess == found([(250, 651), (449, 859), (1000, 1412)])
 
   pairing = pair_keys_with_marks(sent, heard, Tolerance.either_way(2), guess.marks)
-  expect pairing.pairs.map(pair => (Int(pair.left), Int(pair.right), pair.offset))
-    == [(0, 0, -1), (1, 1, 1), (2, 2, 0), (3, 3, 0), (5, 4, 0), (6, 5, 1)]
+  expect pairs_of(pairing) == [(0, 0, -1), (1, 1, 1), (2, 2, 0), (3, 3, 0), (5, 4, 0), (6, 5, 1)]
   expect pairing.unmatched_left == [4] and pairing.unmatched_right == []
   expect pairing.median_offset == 0
 }
@@ -101,6 +100,39 @@ test "a mark that clashes with a known one takes no part in choosing among the r
     == found([(-10, 200), (11, 911)], [(3, :overruled(0)), (6, :backward)])
   expect find_marks_with_known(left, right, search, known)
     == found([(-10, 200), (390, 395), (545, 550)], [(0, :backward), (3, :overruled(0))])
+}
+
+test "each stretch that one key fills is overruled" {
+  search = Search { least: 0, most: 9, width: 0, stretch_size: 2 }
+  expect find_marks_with_known([0, 0, 0, 0, 0, 0], [5], search, marks_at([(-1, 6)]))
+    == found([(-1, 6)], [(0, :overruled(0)), (2, :overruled(0)), (4, :overruled(0))])
+}
+
+test "skipped stretches come in order, whatever their reasons" {
+  left = [0, 11, 100, 112, 200, 213, 300, 314, 400, 415, 500, 516]
+  right = [600, 614, 650, 666, 700, 711, 750, 763, 800, 813, 900, 915]
+  search = Search { least: 0, most: 1000, width: 0, stretch_size: 2 }
+  expect find_marks_with_known(left, right, search, marks_at([(600, 850)])) == found(
+    [(300, 600), (500, 650), (600, 850)],
+    [(0, :backward), (2, :weak), (4, :ambiguous), (8, :overruled(0))],
+  )
+}
+
+// README.md warns of this.
+test "a known mark loses pairs, unless it includes a steady delay as found marks do" {
+  left = [0, 100, 250, 450, 700, 1000]
+  right = left.map(key => key + 30)
+  search = Search { least: 0, most: 50, width: 0, stretch_size: 3 }
+  all_six = List.filled_by(6, at => (Int(at), Int(at), 0))
+  (known, first, pairs) = each(
+    (marks_at([]), (100, 130), all_six),
+    (marks_at([(0, 0)]), (0, 0), copy all_six[4..]),
+    (marks_at([(0, 30)]), (0, 30), all_six),
+  )
+
+  guess = find_marks_with_known(left, right, search, known)
+  expect guess == found([first, (700, 730)])
+  expect pairs_of(pair_keys_with_marks(left, right, Tolerance.either_way(5), guess.marks)) == pairs
 }
 
 test "known marks can be as large as an Int" {

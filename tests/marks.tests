@@ -64,6 +64,14 @@ test "a list is refused if it's out of order, or else the marks are, or else a k
   expect expected_keys([0, highest], marks_at([(0, 1)])) fails ExpectedKeyOutOfRange { position: 1 }
 }
 
+test "a list may span the whole of an Int, unless the key at one end then doesn't fit" {
+  left = [lowest, 0, highest]
+  expect expected_keys(left, marks_at([(lowest, lowest), (highest, highest - 1)]))
+    == [lowest, -1, highest - 1]
+  expect expected_keys(left, marks_at([(0, -1)])) fails ExpectedKeyOutOfRange { position: 0 }
+  expect expected_keys(left, marks_at([(0, 1)])) fails ExpectedKeyOutOfRange { position: 2 }
+}
+
 test "the messages about marks name their positions" {
   expect "{MarkOutOfOrder { position: 2 }}"
     == "mark 2 is out of order: its left key has to rise, and its right key can't fall"

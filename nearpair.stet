@@ -13,9 +13,9 @@ import ./src/medians
 import ./src/parts
 import ./src/positions
 import ./src/rules {
-  all_fit, are_in_order, expected_at, fits, has_earliest_items, is_first_break, is_first_misfit,
-  is_allowed, is_ascending, is_first_fall, is_median, is_strictly_ascending, is_the_rest,
-  is_unbeaten,
+  all_fit, expected_at, fits_in_an_int, has_earliest_items, is_allowed, is_ascending,
+  is_first_break, is_first_fall, is_first_misfit, is_median, is_strictly_ascending, is_the_rest,
+  is_unbeaten, marks_are_in_order,
 }
 import ./src/table_proof
 import ./src/terms
@@ -146,7 +146,7 @@ pub fn pair_by_with_marks<Left: Any, Right: Any>(
   claim succeeds
     == (is_ascending(left_keys)
       and is_ascending(right_keys)
-      and are_in_order(marks)
+      and marks_are_in_order(marks)
       and all_fit(left_keys, marks))
   claim if succeeds {
     result == pair_keys_with_marks(left_keys, right_keys, tolerance, marks)
@@ -171,7 +171,7 @@ pub fn pair_keys_with_marks(
 ) -> Pairing fails OutOfOrder | MarkOutOfOrder | ExpectedKeyOutOfRange {
   // There are three reasons to refuse, and no others.
   spec are_lists_ascending = is_ascending(left) and is_ascending(right)
-  claim succeeds == (are_lists_ascending and are_in_order(marks) and all_fit(left, marks))
+  claim succeeds == (are_lists_ascending and marks_are_in_order(marks) and all_fit(left, marks))
   claim never panics
   claim terminates
 
@@ -182,7 +182,7 @@ pub fn pair_keys_with_marks(
   }
 
   claim if fails ExpectedKeyOutOfRange { position } {
-    are_lists_ascending and are_in_order(marks) and is_first_misfit(left, marks, position)
+    are_lists_ascending and marks_are_in_order(marks) and is_first_misfit(left, marks, position)
   }
 
   // The answer is that of `pair_keys` for the expected keys, so its claims hold of those.
@@ -201,10 +201,10 @@ pub fn pair_keys_with_marks(
 // and with no marks it's the key itself. If it doesn't fit in an Int, the failure's position is 0.
 // It checks all the marks on every call, so use `expected_keys` for a list.
 pub fn expected_key(key: Int, marks: [Mark]) -> Int fails MarkOutOfOrder | ExpectedKeyOutOfRange {
-  claim succeeds == (are_in_order(marks) and fits(expected_at(key, marks)))
+  claim succeeds == (marks_are_in_order(marks) and fits_in_an_int(expected_at(key, marks)))
   claim if succeeds { result == expected_at(key, marks) }
   claim if fails MarkOutOfOrder { position } { is_first_break(marks, position) }
-  claim if fails ExpectedKeyOutOfRange { position } { are_in_order(marks) and position == 0 }
+  claim if fails ExpectedKeyOutOfRange { position } { marks_are_in_order(marks) and position == 0 }
   claim never panics
   claim terminates
 
@@ -215,7 +215,7 @@ pub fn expected_key(key: Int, marks: [Mark]) -> Int fails MarkOutOfOrder | Expec
 // it's refused just as `pair_keys_with_marks` would refuse it.
 pub fn expected_keys(left: [Int], marks: [Mark]) -> List<Int>
     fails OutOfOrder | MarkOutOfOrder | ExpectedKeyOutOfRange {
-  claim succeeds == (is_ascending(left) and are_in_order(marks) and all_fit(left, marks))
+  claim succeeds == (is_ascending(left) and marks_are_in_order(marks) and all_fit(left, marks))
   claim if succeeds { result == left.map(key => expected_at(key, marks)) }
   claim if fails OutOfOrder { side, position } { side == :left and is_first_fall(left, position) }
   claim if fails MarkOutOfOrder { position } {
@@ -223,7 +223,7 @@ pub fn expected_keys(left: [Int], marks: [Mark]) -> List<Int>
   }
 
   claim if fails ExpectedKeyOutOfRange { position } {
-    is_ascending(left) and are_in_order(marks) and is_first_misfit(left, marks, position)
+    is_ascending(left) and marks_are_in_order(marks) and is_first_misfit(left, marks, position)
   }
 
   claim never panics
@@ -270,7 +270,7 @@ pub fn find_marks(left: [Int], right: [Int], search: Search) -> FoundMarks
   claim terminates
 
   // The marks are in an order that pairing accepts.
-  claim if succeeds { are_in_order(result.marks) }
+  claim if succeeds { marks_are_in_order(result.marks) }
 
   // Each mark is a candidate in the best window of a stretch that's neither weak nor ambiguous.
   claim if succeeds {
@@ -314,7 +314,7 @@ pub fn find_marks_by_with_known<Left: Any, Right: Any>(
     == (is_valid(search)
       and is_ascending(left_keys)
       and is_ascending(right_keys)
-      and are_in_order(known))
+      and marks_are_in_order(known))
   claim if succeeds {
     result == find_marks_with_known(left_keys, right_keys, search, known)
   }
@@ -334,7 +334,7 @@ pub fn find_marks_with_known(left: [Int], right: [Int], search: Search, known: [
     fails InvalidSearch | OutOfOrder | MarkOutOfOrder {
   // It refuses what `find_marks` does, or else known marks that are out of order.
   spec is_searchable = is_valid(search) and is_ascending(left) and is_ascending(right)
-  claim succeeds == (is_searchable and are_in_order(known))
+  claim succeeds == (is_searchable and marks_are_in_order(known))
   claim if fails InvalidSearch(_) { not is_valid(search) }
   claim if fails OutOfOrder { side, position } {
     is_valid(search) and is_first_fall_of(left, right, side, position)
@@ -345,7 +345,7 @@ pub fn find_marks_with_known(left: [Int], right: [Int], search: Search, known: [
   claim terminates
 
   // The marks are in an order that pairing accepts, and the known ones are all among them.
-  claim if succeeds { are_in_order(result.marks) }
+  claim if succeeds { marks_are_in_order(result.marks) }
   claim if succeeds {
     every mark in known { result.marks.has(mark) }
   }

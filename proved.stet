@@ -122,12 +122,12 @@ pub proof fn expected_keys_keep_their_order(earlier: Int, later: Int, marks: [Ma
     first <= second
   }
 
-  if rules.are_in_order(marks) { clocks.order_is_kept(earlier, later, marks) }
+  if rules.marks_are_in_order(marks) { clocks.order_is_kept(earlier, later, marks) }
 }
 
 // A mark is one moment, so its left key is expected at its right key, and is never refused.
 pub proof fn a_mark_is_expected_at_itself(marks: [Mark], at: Size) {
-  require rules.are_in_order(marks), at < marks.size
+  require rules.marks_are_in_order(marks), at < marks.size
   claim expected_key(marks[at].left, marks) == marks[at].right
 
   clocks.a_mark_is_kept(marks, at)
@@ -157,8 +157,12 @@ pub proof fn a_list_is_refused_as_pairing_would(left: [Int], tolerance: Toleranc
   }
 }
 
-// Without marks, nothing changes.
-pub proof fn no_marks_pair_as_before(left: [Int], right: [Int], tolerance: Tolerance) {
+// An empty list of marks gives the answer of the call that takes none.
+pub proof fn pairing_with_no_marks_is_plain_pairing(
+  left: [Int],
+  right: [Int],
+  tolerance: Tolerance,
+) {
   claim if pair_keys(left, right, tolerance) returns pairing {
     pair_keys_with_marks(left, right, tolerance, []) == pairing
   }
@@ -194,7 +198,7 @@ pub proof fn known_and_found_marks_are_accepted(
 }
 
 // A known mark comes back just once, and no guess can change where its moment is expected.
-pub proof fn a_known_mark_is_never_overruled(
+pub proof fn a_known_mark_comes_back_once_and_still_holds(
   left: [Int],
   right: [Int],
   search: Search,
@@ -213,8 +217,12 @@ pub proof fn a_known_mark_is_never_overruled(
   }
 }
 
-// Without known marks, nothing changes.
-pub proof fn no_known_marks_find_as_before(left: [Int], right: [Int], search: Search) {
+// An empty list of known marks gives the answer of the call that takes none.
+pub proof fn finding_with_no_known_marks_is_plain_finding(
+  left: [Int],
+  right: [Int],
+  search: Search,
+) {
   claim if find_marks(left, right, search) returns found {
     find_marks_with_known(left, right, search, []) == found
   }

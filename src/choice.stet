@@ -5,7 +5,7 @@ part choice_proof
 
 import ./clocks { may_follow }
 import ./finding_rules { is_the_most, lefts_never_fall }
-import ./rules { are_in_order, is_strictly_ascending }
+import ./rules { is_strictly_ascending, marks_are_in_order }
 import ./terms { Mark }
 
 // The positions of the marks in the longest chain. If several tie, it's the one whose first mark is
@@ -13,13 +13,15 @@ import ./terms { Mark }
 pub fn longest_chain(marks: [Mark]) -> List<Size> {
   proved require lefts_never_fall(marks)
   claim is_strictly_ascending(result) and every at in result { at < marks.size }
-  claim are_in_order(result.map(at => marks[at]))
+  claim marks_are_in_order(result.map(at => marks[at]))
   claim is_the_most(result.size, marks)
 
   lengths = chain_lengths(marks)
   longest = lengths.max() else 0
   prove every rival: List<Mark> {
-    if are_in_order(rival) and every mark in rival { marks.has(mark) } { rival.size <= longest }
+    if marks_are_in_order(rival) and every mark in rival { marks.has(mark) } {
+      rival.size <= longest
+    }
   } by {
     if rival.size > 0 and marks.find(rival[0]) is some(first) {
       no_chain_is_longer(marks, lengths, rival, first)

@@ -39,7 +39,7 @@ spec fn can_join(highest: [Int], mark: Mark, length: Int) -> Bool {
 
 proof fn no_chain_is_longer(marks: [Mark], lengths: [Size], rival: [Mark], at: Int) {
   require lefts_never_fall(marks), are_lengths(marks, lengths)
-  require are_in_order(rival), every mark in rival { marks.has(mark) }
+  require marks_are_in_order(rival), every mark in rival { marks.has(mark) }
   require rival.size > 0, 0 <= at < marks.size, marks[at] == rival[0]
   decreases rival.size
   claim rival.size <= lengths[at]

@@ -1,7 +1,9 @@
 // Carries keys from the left clock to the right one, by marks.
 part clocks_proof
 
-import ./rules { all_fit, are_in_order, expected_at, is_ascending, is_first_break, is_first_misfit }
+import ./rules {
+  all_fit, expected_at, is_ascending, is_first_break, is_first_misfit, marks_are_in_order,
+}
 import ./terms { Mark }
 
 // The mark at this position may not follow the one before it.
@@ -27,7 +29,7 @@ pub fn may_follow(mark: Mark, previous: Mark) -> Bool {
 }
 
 pub fn check_marks(marks: [Mark]) fails MarkOutOfOrder {
-  claim succeeds == are_in_order(marks)
+  claim succeeds == marks_are_in_order(marks)
   claim if fails problem { is_first_break(marks, problem.position) }
 
   for position in 1..marks.size {
@@ -39,10 +41,10 @@ pub fn check_marks(marks: [Mark]) fails MarkOutOfOrder {
 pub fn expected_keys(keys: [Int], marks: [Mark]) -> List<Int>
     fails MarkOutOfOrder | ExpectedKeyOutOfRange {
   proved require is_ascending(keys)
-  claim succeeds == (are_in_order(marks) and all_fit(keys, marks))
+  claim succeeds == (marks_are_in_order(marks) and all_fit(keys, marks))
   claim if fails MarkOutOfOrder { position } { is_first_break(marks, position) }
   claim if fails ExpectedKeyOutOfRange { position } {
-    are_in_order(marks) and is_first_misfit(keys, marks, position)
+    marks_are_in_order(marks) and is_first_misfit(keys, marks, position)
   }
 
   claim if succeeds {
@@ -72,7 +74,7 @@ pub fn expected_keys(keys: [Int], marks: [Mark]) -> List<Int>
 // The expected key, whether or not it fits in an Int. `passed` is how many marks are at or before
 // the key.
 fn carry(key: Int, marks: [Mark], passed: Size) -> i128 {
-  proved require are_in_order(marks) and has_passed(key, marks, passed)
+  proved require marks_are_in_order(marks) and has_passed(key, marks, passed)
   claim result == expected_at(key, marks)
 
   proof only_neighbors_matter(key, marks, passed)

@@ -14,7 +14,7 @@ spec fn on_line(key: Int, from: Mark, to: Mark) -> Int {
 }
 
 proof fn only_neighbors_matter(key: Int, marks: [Mark], passed: Int) {
-  require are_in_order(marks), has_passed(key, marks, passed)
+  require marks_are_in_order(marks), has_passed(key, marks, passed)
   decreases marks.size
   claim expected_at(key, marks)
     == if marks.is_empty() {
@@ -32,12 +32,12 @@ proof fn only_neighbors_matter(key: Int, marks: [Mark], passed: Int) {
 }
 
 pub proof fn a_mark_is_kept(marks: [Mark], at: Int) {
-  require are_in_order(marks), 0 <= at < marks.size
+  require marks_are_in_order(marks), 0 <= at < marks.size
   claim expected_at(marks[at].left, marks) == marks[at].right
 }
 
 pub proof fn order_is_kept(low: Int, high: Int, marks: [Mark]) {
-  require low <= high, are_in_order(marks)
+  require low <= high, marks_are_in_order(marks)
   decreases marks.size
   claim expected_at(low, marks) <= expected_at(high, marks)
 

@@ -6,7 +6,7 @@
 // between them, so the earlier one is a best pairing too. But each of the sweep's pairs needs its
 // later item, and that item has no partner as near with an earlier key. So the sweep's pairing
 // already had the earlier keys.
-import ./rules { has_earliest_keys, is_allowed, is_allowed_pair, is_as_good, is_ascending }
+import ./rules { has_earliest_keys, is_allowed, is_as_good, is_ascending }
 import ./table_proof { Table, is_needed, more_items_never_hurt, table_for, worth_of }
 import ./terms { Pair, Tolerance }
 

@@ -5,12 +5,12 @@ part finding_proof
 import ./choice
 import ./clocks { may_follow }
 import ./finding_rules {
-  fits_in, has_candidate, has_rival, is_ambiguous, is_backed, is_best, is_covered, is_nearest_clash,
-  is_the_most, is_valid, is_weak, lefts_never_fall, starts_a_stretch, stretch_at, stretch_count,
-  support, uncovered_count,
+  clashes_with_none, has_candidate, has_rival, is_ambiguous, is_backed, is_best, is_covered,
+  is_nearest_clash, is_the_most, is_valid, is_weak, lefts_never_fall, starts_a_stretch, stretch_at,
+  stretch_count, support, uncovered_count,
 }
 import ./positions
-import ./rules { are_in_order, is_ascending, is_strictly_ascending }
+import ./rules { is_ascending, is_strictly_ascending, marks_are_in_order }
 import ./terms { Mark, Search }
 
 pub type InvalidSearch = least_above_most | negative_width | size_below_one
@@ -77,7 +77,7 @@ pub spec fn is_rightly_skipped(
     :weak => is_weak(stretch, right, search)
     :ambiguous => is_ambiguous(stretch, right, search)
     :backward => any mark: Mark {
-      is_backed(mark, stretch, right, search) and fits_in(mark, known)
+      is_backed(mark, stretch, right, search) and clashes_with_none(mark, known)
     }
     :overruled(at) => any mark: Mark {
       is_backed(mark, stretch, right, search) and is_nearest_clash(mark, known, at)
@@ -129,15 +129,15 @@ spec fn is_guess(guess: Guess, left: [Int], right: [Int], search: Search, known:
       right,
       search,
     )
-    and fits_in(guess.mark, known)
+    and clashes_with_none(guess.mark, known)
 }
 
 // `right` is the right list's `distinct` keys.
 pub fn find_marks(left: [Int], right: [Int], search: Search, known: [Mark]) -> FoundMarks {
   proved require is_ascending(left) and is_ascending(right)
-  proved require is_valid(search) and are_in_order(known)
+  proved require is_valid(search) and marks_are_in_order(known)
 
-  claim are_in_order(result.marks)
+  claim marks_are_in_order(result.marks)
   claim every mark in known { result.marks.has(mark) }
   claim every mark in result.marks {
     known.has(mark) or is_from_a_stretch(mark, left, right, search, known)
@@ -194,7 +194,7 @@ fn search_stretches(
   known: [Mark],
 ) -> (List<Guess>, List<SkippedStretch>) {
   proved require is_ascending(left) and is_ascending(right)
-  proved require is_valid(search) and are_in_order(known)
+  proved require is_valid(search) and marks_are_in_order(known)
 
   // `stet add` warns that the loop may not end, unless a plain `require` says this too.
   require search.stretch_size >= 1
@@ -204,7 +204,7 @@ fn search_stretches(
     is_rightly_skipped(skip, left, right, search, known) and skip.reason != :backward
   }
 
-  claim are_apart(result.0, result.1)
+  claim are_ordered_and_disjoint(result.0, result.1)
   claim lefts_never_fall(result.0.map(guess => guess.mark))
   spec size = search.stretch_size
   claim result.0.size + result.1.size
@@ -298,16 +298,17 @@ pub fn distinct(keys: [Int]) -> List<Int> {
 }
 
 fn merged(known: [Mark], found: [Mark]) -> List<Mark> {
-  proved require are_in_order(known) and are_in_order(found)
-  proved require every mark in found { fits_in(mark, known) }
-  claim are_in_order(result) and result.size == known.size + found.size
+  proved require marks_are_in_order(known) and marks_are_in_order(found)
+  proved require every mark in found { clashes_with_none(mark, known) }
+  claim marks_are_in_order(result) and result.size == known.size + found.size
   claim every mark in known { result.has(mark) }
   claim every mark in result { known.has(mark) or found.has(mark) }
 
   var marks = List<Mark>(), passed: Size = 0
   marks.reserve(known.size + found.size)
   for at, mark in found {
-    invariant are_in_order(marks + known[passed..]) and are_in_order(marks + found[at..])
+    invariant marks_are_in_order(marks + known[passed..])
+      and marks_are_in_order(marks + found[at..])
 
     while passed < known.size and known[passed].left < mark.left {
       marks.push(known[passed])

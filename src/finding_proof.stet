@@ -3,7 +3,7 @@
 part of finding
 
 // Both lists are in order, and no stretch is in both.
-spec fn are_apart(guesses: [Guess], skipped: [SkippedStretch]) -> Bool {
+spec fn are_ordered_and_disjoint(guesses: [Guess], skipped: [SkippedStretch]) -> Bool {
   is_strictly_ascending(guesses.map(guess => guess.position))
     and is_strictly_ascending(skipped.map(skip => skip.position))
     and every guess in guesses {
@@ -16,7 +16,9 @@ proof fn all_is_the_most(marks: [Mark]) {
 
   // A rival's marks all differ, so each is at its own position.
   prove every rival: List<Mark> {
-    if are_in_order(rival) and every mark in rival { marks.has(mark) } { rival.size <= marks.size }
+    if marks_are_in_order(rival) and every mark in rival { marks.has(mark) } {
+      rival.size <= marks.size
+    }
   } by {
     pigeonhole_in_range(rival, mark => marks.find(mark) else 0, 0, marks.size)
   }

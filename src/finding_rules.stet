@@ -1,6 +1,6 @@
 // The terms that the claims about finding marks are written in. None of this is compiled. A window
 // is named by its lowest difference, which is an i128 because it may be beyond an Int.
-import ./rules { are_in_order }
+import ./rules { marks_are_in_order }
 import ./terms { Mark, Search }
 
 pub spec fn is_valid(search: Search) -> Bool {
@@ -90,7 +90,7 @@ pub spec fn clash(a: Mark, b: Mark) -> Bool {
   not (a.left < b.left and a.right <= b.right) and not (b.left < a.left and b.right <= a.right)
 }
 
-pub spec fn fits_in(mark: Mark, known: [Mark]) -> Bool {
+pub spec fn clashes_with_none(mark: Mark, known: [Mark]) -> Bool {
   every mine in known { not clash(mark, mine) }
 }
 
@@ -98,11 +98,13 @@ pub spec fn fits_in(mark: Mark, known: [Mark]) -> Bool {
 // farther.
 pub spec fn is_nearest_clash(mark: Mark, known: [Mark], position: Int) -> Bool {
   0 <= position < known.size and clash(mark, known[position]) and every at, mine in known {
-    at == position or not clash(mark, mine) or apart(mark, mine) > apart(mark, known[position])
+    at == position
+      or not clash(mark, mine)
+      or left_key_distance(mark, mine) > left_key_distance(mark, known[position])
   }
 }
 
-spec fn apart(a: Mark, b: Mark) -> Int { max(a.left - b.left, b.left - a.left) }
+spec fn left_key_distance(a: Mark, b: Mark) -> Int { max(a.left - b.left, b.left - a.left) }
 
 pub spec fn lefts_never_fall(marks: [Mark]) -> Bool {
   every j in 0..marks.size {
@@ -113,6 +115,6 @@ pub spec fn lefts_never_fall(marks: [Mark]) -> Bool {
 // No more than `count` of these marks can be put in order.
 pub spec fn is_the_most(count: Int, marks: [Mark]) -> Bool {
   every rival: List<Mark> {
-    if are_in_order(rival) and every mark in rival { marks.has(mark) } { rival.size <= count }
+    if marks_are_in_order(rival) and every mark in rival { marks.has(mark) } { rival.size <= count }
   }
 }

@@ -23,7 +23,8 @@ pub spec fn is_strictly_ascending(positions: [Size]) -> Bool {
 // Each pair is of two real items, has their offset, and is within the tolerance. No two pairs share
 // an item or cross.
 pub spec fn is_allowed(left: [Int], right: [Int], tolerance: Tolerance, pairs: [Pair]) -> Bool {
-  (every pair in pairs { is_allowed_pair(left, right, tolerance, pair) }) and is_in_order(pairs)
+  (every pair in pairs { is_allowed_pair(left, right, tolerance, pair) })
+    and pairs_are_in_order(pairs)
 }
 
 pub spec fn is_allowed_pair(left: [Int], right: [Int], tolerance: Tolerance, pair: Pair) -> Bool {
@@ -33,7 +34,7 @@ pub spec fn is_allowed_pair(left: [Int], right: [Int], tolerance: Tolerance, pai
     and -tolerance.early <= pair.offset <= tolerance.late
 }
 
-pub spec fn is_in_order(pairs: [Pair]) -> Bool {
+pub spec fn pairs_are_in_order(pairs: [Pair]) -> Bool {
   every j in 0..pairs.size {
     every i in 0..j {
       pairs[i].left < pairs[j].left and pairs[i].right < pairs[j].right
@@ -107,7 +108,7 @@ pub spec fn is_median(numbers: [Int], median: Int) -> Bool {
 }
 
 // Each mark's left key is above those before it, and its right key isn't below theirs.
-pub spec fn are_in_order(marks: [Mark]) -> Bool {
+pub spec fn marks_are_in_order(marks: [Mark]) -> Bool {
   every j in 0..marks.size {
     every i in 0..j {
       marks[i].left < marks[j].left and marks[i].right <= marks[j].right
@@ -118,7 +119,7 @@ pub spec fn are_in_order(marks: [Mark]) -> Bool {
 // The mark at `position` is the first that breaks the order.
 pub spec fn is_first_break(marks: [Mark], position: Int) -> Bool {
   0 < position < marks.size
-    and are_in_order(marks[..position])
+    and marks_are_in_order(marks[..position])
     and (marks[position].left <= marks[position - 1].left
       or marks[position].right < marks[position - 1].right)
 }
@@ -134,15 +135,15 @@ pub spec fn expected_at(key: Int, marks: [Mark]) -> Int {
     + ((last.right - previous.right) * (key - previous.left)).floor_div(last.left - previous.left)
 }
 
-pub spec fn fits(key: Int) -> Bool { Int.min_value() <= key <= Int.max_value() }
+pub spec fn fits_in_an_int(key: Int) -> Bool { Int.min_value() <= key <= Int.max_value() }
 
 pub spec fn all_fit(keys: [Int], marks: [Mark]) -> Bool {
-  every key in keys { fits(expected_at(key, marks)) }
+  every key in keys { fits_in_an_int(expected_at(key, marks)) }
 }
 
 // The key at `position` is the first whose expected key doesn't fit in an Int.
 pub spec fn is_first_misfit(keys: [Int], marks: [Mark], position: Int) -> Bool {
   0 <= position < keys.size
     and all_fit(keys[..position], marks)
-    and not fits(expected_at(keys[position], marks))
+    and not fits_in_an_int(expected_at(keys[position], marks))
 }

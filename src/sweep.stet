@@ -1,9 +1,9 @@
 // Finds the best pairs of two sorted lists of keys, in time that's linear in their sizes.
 //
 // Merge the lists by key. A best pairing needn't reach over an unmatched item, since that item
-// would be at least as near as the one beyond it. So it's made of *runs*: stretches of the merged
-// list that have as many items from each side, all paired off in order. Only one shortest run can
-// end at any item, which leaves one choice for each: end that run here, or leave the item out.
+// would be at least as near as the one beyond it. So it's made of *runs*. A run is a slice of the
+// merged list that has as many items from each side, all paired off in order. Only one shortest run
+// can end at any item, which leaves one choice for each: end that run here, or leave the item out.
 //
 // A forward pass makes those choices, and a backward pass reads off the pairs.
 part sweep_proof

@@ -6,7 +6,7 @@
 part ties_proof
 
 import ./rules {
-  has_earliest_items, has_earliest_keys, is_allowed, is_as_good, is_ascending, is_in_order,
+  has_earliest_items, has_earliest_keys, is_allowed, is_as_good, is_ascending, pairs_are_in_order,
   total_distance,
 }
 import ./terms { Pair, Tolerance }
@@ -14,9 +14,9 @@ import ./terms { Pair, Tolerance }
 // Moves each pair to the first unused items that have its keys.
 pub fn prefer_earliest(left: [Int], right: [Int], edit pairs: [Pair]) {
   spec found = old pairs
-  proved require is_in_order(pairs)
+  proved require pairs_are_in_order(pairs)
   proved require every pair in pairs { pair.left < left.size and pair.right < right.size }
-  claim pairs.size == found.size and is_in_order(pairs)
+  claim pairs.size == found.size and pairs_are_in_order(pairs)
   claim every at, pair in pairs { is_stand_in(left, right, pair, found[at]) }
   claim total_distance(pairs) == total_distance(found)
   claim every at in 0..pairs.size { is_first_unused(left, right, pairs, at) }

@@ -1,7 +1,7 @@
 // Finding marks, on cases whose answers are known.
 import nearpair {
-  FoundMarks, InvalidSearch, Mark, OutOfOrder, Pairing, Search, SkipReason, SkippedStretch,
-  Tolerance, find_marks, find_marks_by, pair_keys, pair_keys_with_marks,
+  InvalidSearch, OutOfOrder, Pairing, Search, SkipReason, SkippedStretch, Tolerance, find_marks,
+  find_marks_by, pair_keys, pair_keys_with_marks,
 }
 import random
 import ./helpers { expect_each_key_asked_once, found, highest, lowest, pairs_of }

@@ -1,7 +1,7 @@
 // Finding marks when some are known, on cases whose answers are known.
 import nearpair {
-  FoundMarks, InvalidSearch, Mark, MarkOutOfOrder, OutOfOrder, Search, SkipReason, SkippedStretch,
-  Tolerance, find_marks_by_with_known, find_marks_with_known, pair_keys_with_marks,
+  FoundMarks, InvalidSearch, MarkOutOfOrder, OutOfOrder, Search, Tolerance,
+  find_marks_by_with_known, find_marks_with_known, pair_keys_with_marks,
 }
 import ./helpers { expect_each_key_asked_once, found, highest, lowest, marks_at, pairs_of }
 

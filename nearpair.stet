@@ -29,9 +29,9 @@ pub type MarkOutOfOrder = clocks.MarkOutOfOrder
 pub type ExpectedKeyOutOfRange = clocks.ExpectedKeyOutOfRange
 pub type Search = terms.Search
 pub type InvalidSearch = finding.InvalidSearch
-pub type FoundMarks = finding.FoundMarks
-pub type SkippedStretch = finding.SkippedStretch
-pub type SkipReason = finding.SkipReason
+pub type FoundMarks = terms.FoundMarks
+pub type SkippedStretch = terms.SkippedStretch
+pub type SkipReason = terms.SkipReason
 
 pub data Pairing {
   // In the order of both lists.

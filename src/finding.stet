@@ -5,13 +5,13 @@ part finding_proof
 import ./choice
 import ./clocks { may_follow }
 import ./finding_rules {
-  clashes_with_none, has_candidate, has_rival, is_ambiguous, is_backed, is_best, is_covered,
-  is_nearest_clash, is_the_most, is_valid, is_weak, lefts_never_fall, starts_a_stretch, stretch_at,
-  stretch_count, support, uncovered_count,
+  clashes_with_none, is_ambiguous, is_backed, is_covered, is_nearest_clash, is_outcome, is_the_most,
+  is_valid, is_weak, lefts_never_fall, starts_a_stretch, stretch_at, stretch_count, uncovered_count,
 }
 import ./positions
 import ./rules { is_ascending, is_strictly_ascending, marks_are_in_order }
-import ./terms { Mark, Search }
+import ./terms { FoundMarks, Guess, Mark, Outcome, Search, SkippedStretch }
+import ./windows
 
 pub type InvalidSearch = least_above_most | negative_width | size_below_one
 
@@ -24,35 +24,6 @@ InvalidSearch is Shown {
     }
   }
 }
-
-pub type SkipReason =
-  // No window has the support of more than half of the stretch's different keys.
-  | weak
-  // Another window has too, and it doesn't overlap the best one.
-  | ambiguous
-  // Its mark clashes with other found marks, and was dropped to keep the most of them in order.
-  | backward
-  // Its mark clashes with the known mark at this position, and with none whose left key is nearer.
-  | overruled(Size)
-
-// A stretch that gave no mark, by the position of its first item in the left list.
-pub data SkippedStretch { position: Size, reason: SkipReason }
-
-// Each stretch is in one of these lists, unless a known mark covers it. Both are in order, and
-// `marks` has the known ones too.
-pub data FoundMarks { marks: List<Mark>, skipped: List<SkippedStretch> }
-
-// What a stretch's own keys say, before its mark is compared with any other.
-type Outcome = gives(Mark) | skips(SkipReason)
-
-// The mark that the stretch at this position gives, which may yet be dropped.
-data Guess { position: Size, mark: Mark }
-
-// A position among a stretch's different keys, and a right key minus the key there.
-type Candidate { item: Size, difference: Int }
-
-// A window, as the positions of the sorted candidates that are in it.
-type Window { start: Size = 0, end: Size = 0, support: Int = 0 }
 
 pub fn check_search(search: Search) fails InvalidSearch {
   if search.least > search.most { fail :least_above_most }
@@ -258,7 +229,7 @@ fn search_stretches(
 
     // A repeated key can fill many stretches, and they share one search.
     if keys != searched {
-      outcome = outcome_of(keys, right, search)
+      outcome = windows.outcome_of(keys, right, search)
       swap(edit searched, edit keys)
     }
 
@@ -320,124 +291,4 @@ fn merged(known: [Mark], found: [Mark]) -> List<Mark> {
 
   marks.extend(known[passed..])
   marks
-}
-
-fn outcome_of(stretch: [Int], right: [Int], search: Search) -> Outcome {
-  proved require is_ascending(right) and is_valid(search)
-  claim is_outcome(result, stretch, right, search)
-
-  // The sort is stable, so equal differences stay in order of their left keys.
-  var candidates = candidates_of(stretch, right, search)
-  candidates.sort_by_int(candidate => candidate.difference)
-  prove are_candidates(candidates, stretch, right, search)
-
-  half = stretch.size / 2
-  best = best_window(candidates, stretch.size, search.width)
-  prove every window: i128 {
-    support(stretch, right, search, window)
-        == backing(candidates, stretch.size, window, search.width)
-      and is_no_better(window, best, candidates, stretch.size, search.width)
-  } by {
-    backing_is_support(candidates, stretch, right, search, window)
-  }
-
-  if best.support <= half { return :skips(:weak) }
-  prove is_best(stretch, right, search, start_of(best, candidates, search.width))
-
-  // A window that holds only candidates from one side of the best can be slid clear of it, and
-  // loses none of them.
-  below = best_window(candidates[..best.start], stretch.size, search.width)
-  above = best_window(candidates[best.end..], stretch.size, search.width)
-  proof rivals_are_on_one_side(candidates, stretch, right, search, best, below, above)
-  if below.support > half or above.support > half { return :skips(:ambiguous) }
-
-  middle = candidates[best.start + (best.end - best.start - 1) / 2]
-  :gives(Mark { left: stretch[middle.item], right: stretch[middle.item] + middle.difference })
-}
-
-// The candidates of each item in turn.
-fn candidates_of(stretch: [Int], right: [Int], search: Search) -> List<Candidate> {
-  proved require is_ascending(right)
-  claim are_candidates(result, stretch, right, search)
-
-  var candidates = List<Candidate>()
-  for item, key in stretch {
-    // Most of finding's time goes to this search, which is quicker in Ints than in i128s.
-    first = if key.checked_add(search.least) is some(lowest) {
-      right.partition_point(other => other < lowest)
-    } else if search.least < 0 {
-      0
-    } else {
-      right.size
-    }
-
-    for at in first..right.size {
-      invariant every candidate in candidates { is_candidate(candidate, stretch, right, search) }
-      invariant every done in 0..item { has_all_of(candidates, done, stretch[done], right, search) }
-      invariant has_all_of(candidates, item, key, right[..at], search)
-
-      other = right[at]
-      if i128(other) - key > search.most { break }
-      candidates.push(Candidate { item, difference: other - key })
-    }
-  }
-
-  candidates
-}
-
-// The lowest window that has the most support. Support only rises where a window's top reaches a
-// candidate, so those are the only windows to try.
-fn best_window(candidates: [Candidate], items: Size, width: Int) -> Window {
-  proved require is_by_difference(candidates) and width >= 0
-  proved require every candidate in candidates { candidate.item < items }
-  claim is_best_of(result, candidates, items, width)
-
-  // An item supports the window for as long as its latest candidate is in it.
-  var latest = List.filled(items, -1), start: Size = 0, backers = 0, best = Window {}
-  for at, top in candidates {
-    // `backers` is the number of different items that have a candidate from `start` up to `at`.
-    invariant backers == count_from(latest, start)
-    invariant latest.size == items and is_latest(latest, candidates, at) and start <= at
-    invariant start == 0
-      or (at > 0 and candidates[at - 1].difference - candidates[start - 1].difference > width)
-    invariant (best.support == 0 and best.end == 0)
-      or (best.support > 0 and best.end <= at and is_window(best, candidates, items, width))
-
-    // `best` is the best of the windows that end below this candidate.
-    invariant every window: i128 {
-      if at == candidates.size or window + width < candidates[at].difference {
-        is_no_better(window, best, candidates, items, width)
-      }
-    }
-
-    while i128(top.difference) - candidates[start].difference > width {
-      invariant start <= at and backers == count_from(latest, start)
-      decreases at - start
-
-      proof a_candidate_leaves(latest, candidates, start, at)
-      if latest[candidates[start].item] == start { backers -= 1 }
-      start += 1
-    }
-
-    if latest[top.item] < start { backers += 1 }
-    latest[top.item] = at
-    prove is_latest(latest, candidates, at + 1) and backers == count_from(latest, start)
-
-    is_complete = at + 1 == candidates.size or candidates[at + 1].difference > top.difference
-    prove every window: i128 {
-      if top.difference <= window + width
-          and (at + 1 == candidates.size or window + width < candidates[at + 1].difference) {
-        backing(candidates, items, window, width) <= backers
-      }
-    } by {
-      latest_gives_backing(latest, candidates, start, at + 1, window, width)
-    }
-
-    if is_complete and backers > best.support {
-      proof latest_gives_backing(latest, candidates, start, at + 1, top.difference - width, width)
-      best = Window { start, end: at + 1, support: backers }
-    }
-  }
-
-  best
 }

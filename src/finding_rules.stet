@@ -1,7 +1,7 @@
 // The terms that the claims about finding marks are written in. None of this is compiled. A window
 // is named by its lowest difference, which is an i128 because it may be beyond an Int.
 import ./rules { marks_are_in_order }
-import ./terms { Mark, Search }
+import ./terms { Mark, Outcome, Search }
 
 pub spec fn is_valid(search: Search) -> Bool {
   search.least <= search.most and search.width >= 0 and search.stretch_size >= 1
@@ -82,6 +82,14 @@ pub spec fn is_backed(mark: Mark, stretch: [Int], right: [Int], search: Search) 
     is_best(stretch, right, search, best)
       and not has_rival(stretch, right, search, best)
       and is_in_window(mark.right - mark.left, search, best)
+  }
+}
+
+pub spec fn is_outcome(outcome: Outcome, stretch: [Int], right: [Int], search: Search) -> Bool {
+  match outcome {
+    :gives(mark) => is_backed(mark, stretch, right, search)
+    :skips(reason) => (reason == :weak and is_weak(stretch, right, search))
+      or (reason == :ambiguous and is_ambiguous(stretch, right, search))
   }
 }
 

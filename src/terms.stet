@@ -1,4 +1,4 @@
-// The values that every stage of the pairing works with.
+// The values that pairing and finding work with, and that their claims are about.
 
 pub type Distance = Int where it >= 0
 
@@ -30,3 +30,26 @@ pub data Search {
   // How many left items to take for each mark.
   stretch_size: Int,
 }
+
+pub type SkipReason =
+  // No window has the support of more than half of the stretch's different keys.
+  | weak
+  // Another window has too, and it doesn't overlap the best one.
+  | ambiguous
+  // Its mark clashes with other found marks, and was dropped to keep the most of them in order.
+  | backward
+  // Its mark clashes with the known mark at this position, and with none whose left key is nearer.
+  | overruled(Size)
+
+// A stretch that gave no mark, by the position of its first item in the left list.
+pub data SkippedStretch { position: Size, reason: SkipReason }
+
+// Each stretch is in one of these lists, unless a known mark covers it. Both are in order, and
+// `marks` has the known ones too.
+pub data FoundMarks { marks: List<Mark>, skipped: List<SkippedStretch> }
+
+// What a stretch's own keys say, before its mark is compared with any other.
+pub type Outcome = gives(Mark) | skips(SkipReason)
+
+// The mark that the stretch at this position gives, which may yet be dropped.
+pub data Guess { position: Size, mark: Mark }

@@ -45,51 +45,52 @@ pub spec fn has_candidate(key: Int, right: [Int], search: Search, window: Int) -
   any other in right { is_in_window(other - key, search, window) }
 }
 
-pub spec fn support(stretch: [Int], right: [Int], search: Search, window: Int) -> Int {
-  stretch.count(key => has_candidate(key, right, search, window))
+// Here and below, `keys` is one stretch's different keys.
+pub spec fn support(keys: [Int], right: [Int], search: Search, window: Int) -> Int {
+  keys.count(key => has_candidate(key, right, search, window))
 }
 
-pub spec fn is_weak(stretch: [Int], right: [Int], search: Search) -> Bool {
-  every window: i128 { 2 * support(stretch, right, search, window) <= stretch.size }
+pub spec fn is_weak(keys: [Int], right: [Int], search: Search) -> Bool {
+  every window: i128 { 2 * support(keys, right, search, window) <= keys.size }
 }
 
 // It has the most support, which is more than half, and it's the lowest if several tie.
-pub spec fn is_best(stretch: [Int], right: [Int], search: Search, best: Int) -> Bool {
-  most = support(stretch, right, search, best)
-  2 * most > stretch.size and every window: i128 {
-    support(stretch, right, search, window) < most
-      or (support(stretch, right, search, window) == most and window >= best)
+pub spec fn is_best(keys: [Int], right: [Int], search: Search, best: Int) -> Bool {
+  most = support(keys, right, search, best)
+  2 * most > keys.size and every window: i128 {
+    support(keys, right, search, window) < most
+      or (support(keys, right, search, window) == most and window >= best)
   }
 }
 
 // A window that doesn't overlap this one has more than half too.
-pub spec fn has_rival(stretch: [Int], right: [Int], search: Search, best: Int) -> Bool {
+pub spec fn has_rival(keys: [Int], right: [Int], search: Search, best: Int) -> Bool {
   any window: i128 {
     (window + search.width < best or window > best + search.width)
-      and 2 * support(stretch, right, search, window) > stretch.size
+      and 2 * support(keys, right, search, window) > keys.size
   }
 }
 
-pub spec fn is_ambiguous(stretch: [Int], right: [Int], search: Search) -> Bool {
+pub spec fn is_ambiguous(keys: [Int], right: [Int], search: Search) -> Bool {
   any best: i128 {
-    is_best(stretch, right, search, best) and has_rival(stretch, right, search, best)
+    is_best(keys, right, search, best) and has_rival(keys, right, search, best)
   }
 }
 
 // The stretch is neither weak nor ambiguous, and the mark is a candidate in its best window.
-pub spec fn is_backed(mark: Mark, stretch: [Int], right: [Int], search: Search) -> Bool {
-  stretch.has(mark.left) and right.has(mark.right) and any best: i128 {
-    is_best(stretch, right, search, best)
-      and not has_rival(stretch, right, search, best)
+pub spec fn is_backed(mark: Mark, keys: [Int], right: [Int], search: Search) -> Bool {
+  keys.has(mark.left) and right.has(mark.right) and any best: i128 {
+    is_best(keys, right, search, best)
+      and not has_rival(keys, right, search, best)
       and is_in_window(mark.right - mark.left, search, best)
   }
 }
 
-pub spec fn is_outcome(outcome: Outcome, stretch: [Int], right: [Int], search: Search) -> Bool {
+pub spec fn is_outcome(outcome: Outcome, keys: [Int], right: [Int], search: Search) -> Bool {
   match outcome {
-    :gives(mark) => is_backed(mark, stretch, right, search)
-    :skips(reason) => (reason == :weak and is_weak(stretch, right, search))
-      or (reason == :ambiguous and is_ambiguous(stretch, right, search))
+    :gives(mark) => is_backed(mark, keys, right, search)
+    :skips(reason) => (reason == :weak and is_weak(keys, right, search))
+      or (reason == :ambiguous and is_ambiguous(keys, right, search))
   }
 }
 

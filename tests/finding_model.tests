@@ -6,15 +6,15 @@ import nearpair {
 import random
 import ./helpers { put_in_order }
 
-data Candidate { item: Int, difference: i128, mark: Mark }
+data Candidate { key_at: Int, difference: i128, mark: Mark }
 
-fn candidates_of(stretch: [Int], right: [Int], search: Search) -> List<Candidate> {
+fn candidates_of(keys: [Int], right: [Int], search: Search) -> List<Candidate> {
   var candidates = List<Candidate>()
-  for item, key in stretch {
+  for key_at, key in keys {
     for other in right {
       difference = i128(other) - key
       if search.least <= difference <= search.most {
-        candidates.push(Candidate { item, difference, mark: Mark { left: key, right: other } })
+        candidates.push(Candidate { key_at, difference, mark: Mark { left: key, right: other } })
       }
     }
   }
@@ -38,15 +38,15 @@ fn inside(candidates: [Candidate], start: i128, width: Int) -> List<Candidate> {
 }
 
 fn support(candidates: [Candidate], start: i128, width: Int) -> Int {
-  Set.of(inside(candidates, start, width).map(candidate => candidate.item)).size
+  Set.of(inside(candidates, start, width).map(candidate => candidate.key_at)).size
 }
 
-fn model_mark(items: [Int], right: [Int], search: Search) -> Mark fails SkipReason {
-  stretch = Set.of(items).keys()
-  candidates = candidates_of(stretch, Set.of(right).keys(), search)
+fn model_mark(stretch: [Int], right: [Int], search: Search) -> Mark fails SkipReason {
+  keys = Set.of(stretch).keys()
+  candidates = candidates_of(keys, Set.of(right).keys(), search)
   width = search.width
   majorities = window_starts(candidates, search)
-    .filter(start => 2 * support(candidates, start, width) > stretch.size)
+    .filter(start => 2 * support(candidates, start, width) > keys.size)
   best = majorities.min_by(start => (-support(candidates, start, width), start)) else fail :weak
   if majorities.any(start => start > best + width or start + width < best) { fail :ambiguous }
 

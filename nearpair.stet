@@ -7,8 +7,10 @@ pub module
 must not panic
 
 import ./src/clocks
-import ./src/finding { is_from_a_stretch, is_rightly_skipped, keeps_the_most }
-import ./src/finding_rules { is_valid, stretch_count, uncovered_count }
+import ./src/finding
+import ./src/finding_rules {
+  is_from_a_stretch, is_rightly_skipped, is_valid, keeps_the_most, stretch_count, uncovered_count,
+}
 import ./src/medians
 import ./src/parts
 import ./src/positions
@@ -274,19 +276,17 @@ pub fn find_marks(left: [Int], right: [Int], search: Search) -> FoundMarks
 
   // Each mark is a candidate in the best window of a stretch that's neither weak nor ambiguous.
   claim if succeeds {
-    every mark in result.marks { is_from_a_stretch(mark, left, right.deduped(), search, []) }
+    every mark in result.marks { is_from_a_stretch(mark, left, right, search, []) }
   }
 
   // No more marks are dropped than their order demands.
-  claim if succeeds { keeps_the_most(result, left, right.deduped(), search, []) }
+  claim if succeeds { keeps_the_most(result, left, right, search, []) }
 
   // There's a mark or a reason for each stretch, and the reasons are in order.
   claim if succeeds {
     result.marks.size + result.skipped.size == stretch_count(left.size, search.stretch_size)
       and is_strictly_ascending(result.skipped.map(skip => skip.position))
-      and every skip in result.skipped {
-        is_rightly_skipped(skip, left, right.deduped(), search, [])
-      }
+      and every skip in result.skipped { is_rightly_skipped(skip, left, right, search, []) }
   }
 
   finding.check_search(search)
@@ -354,12 +354,12 @@ pub fn find_marks_with_known(left: [Int], right: [Int], search: Search, known: [
   // ambiguous.
   claim if succeeds {
     every mark in result.marks {
-      known.has(mark) or is_from_a_stretch(mark, left, right.deduped(), search, known)
+      known.has(mark) or is_from_a_stretch(mark, left, right, search, known)
     }
   }
 
   // No more marks are dropped than their order demands.
-  claim if succeeds { keeps_the_most(result, left, right.deduped(), search, known) }
+  claim if succeeds { keeps_the_most(result, left, right, search, known) }
 
   // There's a mark or a reason for each stretch that isn't covered, and the reasons are in order.
   spec size = search.stretch_size
@@ -367,9 +367,7 @@ pub fn find_marks_with_known(left: [Int], right: [Int], search: Search, known: [
     result.marks.size - known.size + result.skipped.size
         == uncovered_count(left, stretch_count(left.size, size), size, known)
       and is_strictly_ascending(result.skipped.map(skip => skip.position))
-      and every skip in result.skipped {
-        is_rightly_skipped(skip, left, right.deduped(), search, known)
-      }
+      and every skip in result.skipped { is_rightly_skipped(skip, left, right, search, known) }
   }
 
   finding.check_search(search)

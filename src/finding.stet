@@ -5,8 +5,9 @@ part finding_proof
 import ./choice
 import ./clocks { may_follow }
 import ./finding_rules {
-  clashes_with_none, is_ambiguous, is_backed, is_covered, is_nearest_clash, is_outcome, is_the_most,
-  is_valid, is_weak, lefts_never_fall, starts_a_stretch, stretch_at, stretch_count, uncovered_count,
+  clashes_with_none, is_covered, is_from_a_stretch, is_guess, is_outcome, is_rightly_skipped,
+  is_the_most, is_valid, keeps_the_most, lefts_never_fall, starts_a_stretch, stretch_count,
+  uncovered_count,
 }
 import ./positions
 import ./rules { is_ascending, is_strictly_ascending, marks_are_in_order }
@@ -29,78 +30,6 @@ pub fn check_search(search: Search) fails InvalidSearch {
   if search.least > search.most { fail :least_above_most }
   if search.width < 0 { fail :negative_width }
   if search.stretch_size < 1 { fail :size_below_one }
-}
-
-// The skipped stretch is a real one that isn't covered, and it's weak or ambiguous if that's the
-// reason given. Otherwise it's neither, and it's overruled just if its mark clashes with a known
-// one.
-pub spec fn is_rightly_skipped(
-  skip: SkippedStretch,
-  left: [Int],
-  right: [Int],
-  search: Search,
-  known: [Mark],
-) -> Bool {
-  if not starts_a_stretch(skip.position, left.size, search.stretch_size) { return false }
-  if is_covered(left, skip.position, search.stretch_size, known) { return false }
-  stretch = stretch_at(left, skip.position, search.stretch_size).deduped()
-  match skip.reason {
-    :weak => is_weak(stretch, right, search)
-    :ambiguous => is_ambiguous(stretch, right, search)
-    :backward => any mark: Mark {
-      is_backed(mark, stretch, right, search) and clashes_with_none(mark, known)
-    }
-    :overruled(at) => any mark: Mark {
-      is_backed(mark, stretch, right, search) and is_nearest_clash(mark, known, at)
-    }
-  }
-}
-
-pub spec fn is_from_a_stretch(
-  mark: Mark,
-  left: [Int],
-  right: [Int],
-  search: Search,
-  known: [Mark],
-) -> Bool {
-  any position in 0..left.size {
-    starts_a_stretch(position, left.size, search.stretch_size)
-      and not is_covered(left, position, search.stretch_size, known)
-      and is_backed(mark, stretch_at(left, position, search.stretch_size).deduped(), right, search)
-  }
-}
-
-// No more marks could be in order, of those that were found and kept and one from each stretch
-// that's backward.
-pub spec fn keeps_the_most(
-  found: FoundMarks,
-  left: [Int],
-  right: [Int],
-  search: Search,
-  known: [Mark],
-) -> Bool {
-  any guesses: List<Guess> {
-    (every guess in guesses { is_guess(guess, left, right, search, known) })
-      and (every mark in found.marks {
-        known.has(mark) or any guess in guesses { guess.mark == mark }
-      })
-      and (every skip in found.skipped {
-        skip.reason != :backward or any guess in guesses { guess.position == skip.position }
-      })
-      and is_the_most(found.marks.size - known.size, guesses.map(guess => guess.mark))
-  }
-}
-
-spec fn is_guess(guess: Guess, left: [Int], right: [Int], search: Search, known: [Mark]) -> Bool {
-  starts_a_stretch(guess.position, left.size, search.stretch_size)
-    and not is_covered(left, guess.position, search.stretch_size, known)
-    and is_backed(
-      guess.mark,
-      stretch_at(left, guess.position, search.stretch_size).deduped(),
-      right,
-      search,
-    )
-    and clashes_with_none(guess.mark, known)
 }
 
 // `right` is the right list's `distinct` keys.

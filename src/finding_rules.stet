@@ -1,7 +1,7 @@
 // The terms that the claims about finding marks are written in. None of this is compiled. A window
 // is named by its lowest difference, which is an i128 because it may be beyond an Int.
 import ./rules { marks_are_in_order }
-import ./terms { Mark, Outcome, Search }
+import ./terms { FoundMarks, Guess, Mark, Outcome, Search, SkippedStretch }
 
 pub spec fn is_valid(search: Search) -> Bool {
   search.least <= search.most and search.width >= 0 and search.stretch_size >= 1
@@ -35,6 +35,24 @@ pub spec fn is_covered(left: [Int], position: Int, size: Int, known: [Mark]) -> 
 // How many of the first `count` stretches aren't covered.
 pub spec fn uncovered_count(left: [Int], count: Int, size: Int, known: [Mark]) -> Int {
   range_list(0, count).count(number => not is_covered(left, number * size, size, known))
+}
+
+// The keys that one stretch's search compares.
+pub spec data SearchedKeys { stretch: [Int], right: [Int] }
+
+// Equal keys count once, within a stretch and within the right list. It's none unless a stretch
+// starts at this position and isn't covered.
+pub spec fn searched_keys(
+  position: Int,
+  left: [Int],
+  right: [Int],
+  search: Search,
+  known: [Mark],
+) -> SearchedKeys? {
+  size = search.stretch_size
+  if not starts_a_stretch(position, left.size, size) { return none }
+  if is_covered(left, position, size, known) { return none }
+  SearchedKeys { stretch: stretch_at(left, position, size).deduped(), right: right.deduped() }
 }
 
 pub spec fn is_in_window(difference: Int, search: Search, window: Int) -> Bool {
@@ -125,5 +143,75 @@ pub spec fn lefts_never_fall(marks: [Mark]) -> Bool {
 pub spec fn is_the_most(count: Int, marks: [Mark]) -> Bool {
   every rival: List<Mark> {
     if marks_are_in_order(rival) and every mark in rival { marks.has(mark) } { rival.size <= count }
+  }
+}
+
+// The stretch is searched, and it's weak or ambiguous if that's the reason given. Otherwise it's
+// neither, and it's overruled just if its mark clashes with a known one.
+pub spec fn is_rightly_skipped(
+  skip: SkippedStretch,
+  left: [Int],
+  right: [Int],
+  search: Search,
+  known: [Mark],
+) -> Bool {
+  keys = searched_keys(skip.position, left, right, search, known) else return false
+  match skip.reason {
+    :weak => is_weak(keys.stretch, keys.right, search)
+    :ambiguous => is_ambiguous(keys.stretch, keys.right, search)
+    :backward => any mark: Mark {
+      is_backed(mark, keys.stretch, keys.right, search) and clashes_with_none(mark, known)
+    }
+    :overruled(at) => any mark: Mark {
+      is_backed(mark, keys.stretch, keys.right, search) and is_nearest_clash(mark, known, at)
+    }
+  }
+}
+
+// Some stretch is searched, and backs the mark.
+pub spec fn is_from_a_stretch(
+  mark: Mark,
+  left: [Int],
+  right: [Int],
+  search: Search,
+  known: [Mark],
+) -> Bool {
+  any position in 0..left.size {
+    searched_keys(position, left, right, search, known) is some(keys)
+      and is_backed(mark, keys.stretch, keys.right, search)
+  }
+}
+
+// The guess's stretch is searched and backs its mark, which no known mark overrules.
+pub spec fn is_guess(
+  guess: Guess,
+  left: [Int],
+  right: [Int],
+  search: Search,
+  known: [Mark],
+) -> Bool {
+  searched_keys(guess.position, left, right, search, known) is some(keys)
+    and is_backed(guess.mark, keys.stretch, keys.right, search)
+    and clashes_with_none(guess.mark, known)
+}
+
+// No more marks could be in order, of those that were found and kept and one from each stretch
+// that's backward.
+pub spec fn keeps_the_most(
+  found: FoundMarks,
+  left: [Int],
+  right: [Int],
+  search: Search,
+  known: [Mark],
+) -> Bool {
+  any guesses: List<Guess> {
+    (every guess in guesses { is_guess(guess, left, right, search, known) })
+      and (every mark in found.marks {
+        known.has(mark) or any guess in guesses { guess.mark == mark }
+      })
+      and (every skip in found.skipped {
+        skip.reason != :backward or any guess in guesses { guess.position == skip.position }
+      })
+      and is_the_most(found.marks.size - known.size, guesses.map(guess => guess.mark))
   }
 }

@@ -292,7 +292,7 @@ pub fn find_marks(left: [Int], right: [Int], search: Search) -> FoundMarks
   finding.check_search(search)
   check_order(left, :left)
   check_order(right, :right)
-  finding.find_marks(left, finding.distinct(right), search, [])
+  finding.find_marks(left, right, search, [])
 }
 
 // The same as `find_marks_by`, but it keeps the marks that you know, and finds the rest. They come
@@ -374,7 +374,7 @@ pub fn find_marks_with_known(left: [Int], right: [Int], search: Search, known: [
   check_order(left, :left)
   check_order(right, :right)
   clocks.check_marks(known)
-  finding.find_marks(left, finding.distinct(right), search, known)
+  finding.find_marks(left, right, search, known)
 }
 
 spec fn is_first_fall_of(left: [Int], right: [Int], side: Side, position: Int) -> Bool {

@@ -6,7 +6,6 @@ import ./nearpair {
   pair_by_with_marks, pair_keys, pair_keys_with_marks,
 }
 import ./src/clocks
-import ./src/finding
 import ./src/rules
 
 // If neither instrument missed an event, there's a pair for every event.
@@ -245,7 +244,6 @@ pub proof fn repeats_on_the_right_change_nothing(
 
   if rules.is_ascending(right) {
     same_members_sorted(right.deduped(), repeated.deduped(), (a, b) => a < b)
-    prove finding.distinct(right) == finding.distinct(repeated)
   }
 }
 

@@ -5,14 +5,13 @@ part finding_proof
 import ./choice
 import ./clocks { may_follow }
 import ./finding_rules {
-  clashes_with_none, is_covered, is_from_a_stretch, is_guess, is_outcome, is_rightly_skipped,
-  is_the_most, is_valid, keeps_the_most, lefts_never_fall, starts_a_stretch, stretch_count,
-  uncovered_count,
+  clashes_with_none, is_covered, is_from_a_stretch, is_guess, is_rightly_skipped, is_the_most,
+  is_valid, keeps_the_most, lefts_never_fall, starts_a_stretch, stretch_count, uncovered_count,
 }
 import ./positions
 import ./rules { is_ascending, is_strictly_ascending, marks_are_in_order }
-import ./terms { FoundMarks, Guess, Mark, Outcome, Search, SkippedStretch }
-import ./windows
+import ./searching { Searcher }
+import ./terms { FoundMarks, Guess, Mark, Search, SkippedStretch }
 
 pub type InvalidSearch = least_above_most | negative_width | size_below_one
 
@@ -32,7 +31,6 @@ pub fn check_search(search: Search) fails InvalidSearch {
   if search.stretch_size < 1 { fail :size_below_one }
 }
 
-// `right` is the right list's `distinct` keys.
 pub fn find_marks(left: [Int], right: [Int], search: Search, known: [Mark]) -> FoundMarks {
   proved require is_ascending(left) and is_ascending(right)
   proved require is_valid(search) and marks_are_in_order(known)
@@ -51,7 +49,7 @@ pub fn find_marks(left: [Int], right: [Int], search: Search, known: [Mark]) -> F
   claim result.marks.size - known.size + result.skipped.size
     == uncovered_count(left, stretch_count(left.size, size), size, known)
 
-  var (guesses, skipped) = search_stretches(left, right, search, known)
+  var (guesses, skipped) = search_stretches(left, Searcher(right, search), known)
   marks = guesses.map(guess => guess.mark)
 
   // Usually nothing clashes, and this check is much quicker than choosing.
@@ -89,15 +87,15 @@ pub fn find_marks(left: [Int], right: [Int], search: Search, known: [Mark]) -> F
 // Each stretch that isn't covered gives a guess that clashes with no known mark, or is skipped.
 fn search_stretches(
   left: [Int],
-  right: [Int],
-  search: Search,
+  take searcher: Searcher,
   known: [Mark],
 ) -> (List<Guess>, List<SkippedStretch>) {
-  proved require is_ascending(left) and is_ascending(right)
-  proved require is_valid(search) and marks_are_in_order(known)
+  spec right = (old searcher).right
+  spec search = (old searcher).search
+  proved require is_ascending(left) and marks_are_in_order(known)
 
   // `stet add` warns that the loop may not end, unless a plain `require` says this too.
-  require search.stretch_size >= 1
+  require searcher.search.stretch_size >= 1
 
   claim every guess in result.0 { is_guess(guess, left, right, search, known) }
   claim every skip in result.1 {
@@ -112,13 +110,11 @@ fn search_stretches(
 
   // `passed` is how many of the known marks are before the stretch.
   var guesses = List<Guess>(), skipped = List<SkippedStretch>(), next: Size = 0, passed: Size = 0
-  var keys = List<Int>(), searched = List<Int>(), outcome = Outcome.skips(:weak)
   spec var done = 0
   while next < left.size {
     invariant next == left.size or (starts_a_stretch(next, left.size, size) and next == done * size)
     invariant next < left.size or done == stretch_count(left.size, size)
     invariant guesses.size + skipped.size == uncovered_count(left, done, size, known)
-    invariant searched.is_empty() or is_outcome(outcome, searched, right, search)
     invariant every guess in guesses {
       guess.position < next
         and (next == left.size or guess.mark.left <= left[next])
@@ -135,8 +131,8 @@ fn search_stretches(
 
     // Leftovers join the last stretch.
     position = next
-    is_last = (left.size - position) / 2 < search.stretch_size
-    next = if is_last { left.size } else { position + search.stretch_size }
+    is_last = (left.size - position) / 2 < searcher.search.stretch_size
+    next = if is_last { left.size } else { position + searcher.search.stretch_size }
     spec done += 1
 
     // A known mark at this stretch's last key stays ahead, since it may cover the next one too.
@@ -151,18 +147,7 @@ fn search_stretches(
       == (passed < known.size and known[passed].left <= left[next - 1])
     if known.get(passed) is some(ahead) and ahead.left <= left[next - 1] { continue }
 
-    // Reusing `keys` matters when stretches are short, since `distinct` would allocate for each.
-    keys.clear()
-    keys.extend(left[position..next])
-    keys.dedup()
-
-    // A repeated key can fill many stretches, and they share one search.
-    if keys != searched {
-      outcome = windows.outcome_of(keys, right, search)
-      swap(edit searched, edit keys)
-    }
-
-    mark = match outcome {
+    mark = match searcher.outcome_of(left[position..next]) {
       :gives(mark) => mark
       :skips(reason) => {
         skipped.push(SkippedStretch { position, reason })
@@ -184,17 +169,6 @@ fn search_stretches(
   }
 
   (guesses, skipped)
-}
-
-// Equal keys count once in finding.
-pub fn distinct(keys: [Int]) -> List<Int> {
-  proved require is_ascending(keys)
-  claim result == keys.deduped() and is_ascending(result)
-  claim every key in result { keys.has(key) }
-
-  var once = copy keys
-  once.dedup()
-  once
 }
 
 fn merged(known: [Mark], found: [Mark]) -> List<Mark> {

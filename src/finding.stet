@@ -5,9 +5,10 @@ part finding_proof
 import ./choice
 import ./clocks { may_follow }
 import ./finding_rules {
-  clashes_with_none, is_covered, is_from_a_stretch, is_guess, is_rightly_skipped, is_the_most,
-  is_valid, keeps_the_most, lefts_never_fall, starts_a_stretch, stretch_count, uncovered_count,
+  is_from_a_stretch, is_guess, is_rightly_skipped, is_the_most, is_valid, keeps_the_most,
+  lefts_never_fall, starts_a_stretch, stretch_count, uncovered_count,
 }
+import ./known_marks { KnownMarks }
 import ./positions
 import ./rules { is_ascending, is_strictly_ascending, marks_are_in_order }
 import ./searching { Searcher }
@@ -55,7 +56,7 @@ pub fn find_marks(left: [Int], right: [Int], search: Search, known: [Mark]) -> F
   // Usually nothing clashes, and this check is much quicker than choosing.
   if every at in 1..marks.size { may_follow(marks[at], marks[at - 1]) } {
     proof all_is_the_most(marks)
-    return FoundMarks { marks: merged(known, marks), skipped }
+    return FoundMarks { marks: known_marks.merged(known, marks), skipped }
   }
 
   kept = choice.longest_chain(marks)
@@ -81,7 +82,7 @@ pub fn find_marks(left: [Int], right: [Int], search: Search, known: [Mark]) -> F
   }
 
   skipped.sort_by_int(skip => skip.position)
-  FoundMarks { marks: merged(known, kept.map(at => marks[at])), skipped }
+  FoundMarks { marks: known_marks.merged(known, kept.map(at => marks[at])), skipped }
 }
 
 // Each stretch that isn't covered gives a guess that clashes with no known mark, or is skipped.
@@ -108,13 +109,14 @@ fn search_stretches(
   claim result.0.size + result.1.size
     == uncovered_count(left, stretch_count(left.size, size), size, known)
 
-  // `passed` is how many of the known marks are before the stretch.
-  var guesses = List<Guess>(), skipped = List<SkippedStretch>(), next: Size = 0, passed: Size = 0
+  var guesses = List<Guess>(), skipped = List<SkippedStretch>(), next: Size = 0
+  var nearby = KnownMarks(known)
   spec var done = 0
   while next < left.size {
     invariant next == left.size or (starts_a_stretch(next, left.size, size) and next == done * size)
     invariant next < left.size or done == stretch_count(left.size, size)
     invariant guesses.size + skipped.size == uncovered_count(left, done, size, known)
+    invariant next == left.size or nearby.is_before(left[next])
     invariant every guess in guesses {
       guess.position < next
         and (next == left.size or guess.mark.left <= left[next])
@@ -129,69 +131,31 @@ fn search_stretches(
 
     decreases left.size - next
 
-    // Leftovers join the last stretch.
     position = next
-    is_last = (left.size - position) / 2 < searcher.search.stretch_size
-    next = if is_last { left.size } else { position + searcher.search.stretch_size }
+    next = stretch_end(position, left.size, searcher.search.stretch_size)
+    stretch = left[position..next]
     spec done += 1
 
-    // A known mark at this stretch's last key stays ahead, since it may cover the next one too.
-    while passed < known.size and known[passed].left < left[position] {
-      invariant passed == 0 or known[passed - 1].left < left[position]
+    nearby.move_to(stretch)
+    if nearby.covers(stretch) { continue }
 
-      passed += 1
-    }
-
-    // Only the next known mark can be the first to cover it.
-    prove is_covered(left, position, size, known)
-      == (passed < known.size and known[passed].left <= left[next - 1])
-    if known.get(passed) is some(ahead) and ahead.left <= left[next - 1] { continue }
-
-    mark = match searcher.outcome_of(left[position..next]) {
-      :gives(mark) => mark
-      :skips(reason) => {
-        skipped.push(SkippedStretch { position, reason })
-        continue
+    match searcher.outcome_of(stretch) {
+      :skips(reason) => skipped.push(SkippedStretch { position, reason })
+      :gives(mark) => if nearby.overruler_of(mark) is some(at) {
+        skipped.push(SkippedStretch { position, reason: :overruled(at) })
+      } else {
+        guesses.push(Guess { position, mark })
       }
-    }
-
-    prove left[position] <= mark.left <= left[next - 1]
-
-    // The known marks are in order, so any that it clashes with are all on one side of it, and
-    // include its neighbor there.
-    if passed > 0 and not may_follow(mark, known[passed - 1]) {
-      skipped.push(SkippedStretch { position, reason: :overruled(passed - 1) })
-    } else if passed < known.size and not may_follow(known[passed], mark) {
-      skipped.push(SkippedStretch { position, reason: :overruled(passed) })
-    } else {
-      guesses.push(Guess { position, mark })
     }
   }
 
   (guesses, skipped)
 }
 
-fn merged(known: [Mark], found: [Mark]) -> List<Mark> {
-  proved require marks_are_in_order(known) and marks_are_in_order(found)
-  proved require every mark in found { clashes_with_none(mark, known) }
-  claim marks_are_in_order(result) and result.size == known.size + found.size
-  claim every mark in known { result.has(mark) }
-  claim every mark in result { known.has(mark) or found.has(mark) }
+// Step 1. Where the stretch that starts at `position` ends. Leftovers join the last stretch.
+fn stretch_end(position: Size, items: Size, size: Int) -> Size {
+  proved require position < items and size >= 1
 
-  var marks = List<Mark>(), passed: Size = 0
-  marks.reserve(known.size + found.size)
-  for at, mark in found {
-    invariant marks_are_in_order(marks + known[passed..])
-      and marks_are_in_order(marks + found[at..])
-
-    while passed < known.size and known[passed].left < mark.left {
-      marks.push(known[passed])
-      passed += 1
-    }
-
-    marks.push(mark)
-  }
-
-  marks.extend(known[passed..])
-  marks
+  is_last = (items - position) / 2 < size
+  if is_last { items } else { position + size }
 }

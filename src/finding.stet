@@ -1,4 +1,8 @@
 // Guesses marks, from the difference that most of the keys in each stretch agree on.
+//
+// The steps are those of "Finding marks" in README.md. Steps 1 and 6 are here, searching.stet drops
+// repeated keys for step 2, and windows.stet does the rest. known_marks.stet has the rules for
+// known marks, and finding_rules.stet has the terms of the claims.
 
 part finding_proof
 
@@ -51,38 +55,8 @@ pub fn find_marks(left: [Int], right: [Int], search: Search, known: [Mark]) -> F
     == uncovered_count(left, stretch_count(left.size, size), size, known)
 
   var (guesses, skipped) = search_stretches(left, Searcher(right, search), known)
-  marks = guesses.map(guess => guess.mark)
-
-  // Usually nothing clashes, and this check is much quicker than choosing.
-  if every at in 1..marks.size { may_follow(marks[at], marks[at - 1]) } {
-    proof all_is_the_most(marks)
-    return FoundMarks { marks: known_marks.merged(known, marks), skipped }
-  }
-
-  kept = choice.longest_chain(marks)
-  dropped = positions.unused_positions(marks.size, kept)
-  spec early = skipped
-  for n, at in dropped {
-    invariant skipped.size == early.size + n
-    invariant every skip in skipped { is_rightly_skipped(skip, left, right, search, known) }
-
-    invariant every skip in skipped {
-      skip.reason != :backward or any guess in guesses { guess.position == skip.position }
-    }
-
-    invariant every skip in skipped {
-      every later in n..dropped.size { skip.position != guesses[dropped[later]].position }
-    }
-
-    invariant every j in 0..skipped.size {
-      every i in 0..j { skipped[i].position != skipped[j].position }
-    }
-
-    skipped.push(SkippedStretch { position: guesses[at].position, reason: :backward })
-  }
-
-  skipped.sort_by_int(skip => skip.position)
-  FoundMarks { marks: known_marks.merged(known, kept.map(at => marks[at])), skipped }
+  kept = drop_backward(guesses, edit skipped)
+  FoundMarks { marks: known_marks.merged(known, kept), skipped }
 }
 
 // Each stretch that isn't covered gives a guess that clashes with no known mark, or is skipped.
@@ -158,4 +132,47 @@ fn stretch_end(position: Size, items: Size, size: Int) -> Size {
 
   is_last = (items - position) / 2 < size
   if is_last { items } else { position + size }
+}
+
+// Step 6. Returns the most of the guesses' marks that are in order, and adds the others' stretches
+// to `skipped`.
+fn drop_backward(guesses: [Guess], edit skipped: List<SkippedStretch>) -> List<Mark> {
+  spec early = old skipped
+  proved require are_ordered_and_disjoint(guesses, skipped)
+  proved require lefts_never_fall(guesses.map(guess => guess.mark))
+  claim marks_are_in_order(result) and is_the_most(result.size, guesses.map(guess => guess.mark))
+  claim every mark in result {
+    any guess in guesses { guess.mark == mark }
+  }
+
+  claim result.size + skipped.size == guesses.size + early.size
+  claim is_strictly_ascending(skipped.map(skip => skip.position))
+  claim every skip in skipped { early.has(skip) or is_a_dropped_guess(skip, guesses) }
+
+  marks = guesses.map(guess => guess.mark)
+
+  // Usually nothing clashes, and this check is much quicker than choosing.
+  if every at in 1..marks.size { may_follow(marks[at], marks[at - 1]) } {
+    proof all_is_the_most(marks)
+    return marks
+  }
+
+  kept = choice.longest_chain(marks)
+  dropped = positions.unused_positions(marks.size, kept)
+  for n, at in dropped {
+    invariant skipped.size == early.size + n
+    invariant every skip in skipped { early.has(skip) or is_a_dropped_guess(skip, guesses) }
+    invariant every skip in skipped {
+      every later in n..dropped.size { skip.position != guesses[dropped[later]].position }
+    }
+
+    invariant every j in 0..skipped.size {
+      every i in 0..j { skipped[i].position != skipped[j].position }
+    }
+
+    skipped.push(SkippedStretch { position: guesses[at].position, reason: :backward })
+  }
+
+  skipped.sort_by_int(skip => skip.position)
+  kept.map(at => marks[at])
 }

@@ -10,6 +10,10 @@ spec fn are_ordered_and_disjoint(guesses: [Guess], skipped: [SkippedStretch]) ->
     }
 }
 
+spec fn is_a_dropped_guess(skip: SkippedStretch, guesses: [Guess]) -> Bool {
+  skip.reason == :backward and any guess in guesses { guess.position == skip.position }
+}
+
 proof fn all_is_the_most(marks: [Mark]) {
   claim is_the_most(marks.size, marks)
 

@@ -9,8 +9,8 @@ part finding_proof
 import ./choice
 import ./clocks { may_follow }
 import ./finding_rules {
-  is_from_a_stretch, is_guess, is_rightly_skipped, is_the_most, is_valid, keeps_the_most,
-  lefts_never_fall, starts_a_stretch, stretch_count, uncovered_count,
+  is_covered, is_from_a_stretch, is_guess, is_rightly_skipped, is_the_most, is_valid,
+  keeps_the_most, lefts_never_fall, starts_a_stretch, stretch_count, uncovered_count,
 }
 import ./known_marks { KnownMarks }
 import ./positions
@@ -107,13 +107,13 @@ fn search_stretches(
 
     position = next
     next = stretch_end(position, left.size, searcher.search.stretch_size)
-    stretch = left[position..next]
     spec done += 1
 
-    nearby.move_to(stretch)
-    if nearby.covers(stretch) { continue }
+    nearby.move_to(left[position])
+    prove is_covered(left, position, size, known) == nearby.covers_up_to(left[next - 1])
+    if nearby.covers_up_to(left[next - 1]) { continue }
 
-    match searcher.outcome_of(stretch) {
+    match searcher.outcome_of(left[position..next]) {
       :skips(reason) => skipped.push(SkippedStretch { position, reason })
       :gives(mark) => if nearby.overruler_of(mark) is some(at) {
         skipped.push(SkippedStretch { position, reason: :overruled(at) })

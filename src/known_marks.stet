@@ -14,21 +14,19 @@ pub type KnownMarks {
 
 pub fn KnownMarks.new(marks: [Mark]) -> KnownMarks { KnownMarks { marks } }
 
-// Moves on to a stretch. A mark at the previous one's last key may cover this one too, so only
-// those before its first key are passed.
-pub fn KnownMarks.move_to(edit self, stretch: [Int]) {
-  proved require not stretch.is_empty() and @is_before(stretch[0])
-  claim @is_at(stretch[0])
+// Moves on to the stretch that starts with this key. A mark at the previous one's last key may
+// cover this one too, so it isn't passed.
+pub fn KnownMarks.move_to(edit self, first_key: Int) {
+  proved require @is_before(first_key)
+  claim @is_at(first_key)
 
-  while @passed < @marks.size and @marks[@passed].left < stretch[0] { @passed += 1 }
+  while @passed < @marks.size and @marks[@passed].left < first_key { @passed += 1 }
 }
 
-// Only the next known mark can be the first to cover the current stretch.
-pub fn KnownMarks.covers(self, stretch: [Int]) -> Bool {
-  proved require marks_are_in_order(@marks) and not stretch.is_empty() and @is_at(stretch[0])
-  claim result == any mark in @marks { stretch[0] <= mark.left <= stretch[stretch.size - 1] }
-
-  @marks.get(@passed) is some(ahead) and ahead.left <= stretch[stretch.size - 1]
+// Whether the current stretch, which ends with this key, is covered. Only the next known mark can
+// be the first to cover it.
+pub fn KnownMarks.covers_up_to(self, last_key: Int) -> Bool {
+  @marks.get(@passed) is some(ahead) and ahead.left <= last_key
 }
 
 // The position of the nearest known mark that clashes with one from the current stretch, which

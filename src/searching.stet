@@ -32,16 +32,21 @@ pub fn Searcher.outcome_of(edit self, stretch: [Int]) -> Outcome {
   proved require is_ascending(stretch) and not stretch.is_empty()
   claim is_outcome(result, stretch.deduped(), @right, @search)
 
-  // A repeated key can fill many stretches, and they share one search. The left list is in order,
-  // so no other stretches can have the same keys as each other.
-  key = stretch[0]
-  has_one_key = key == stretch[stretch.size - 1]
-  if has_one_key and @remembered is some(last) and last.key == key { return last.outcome }
+  if stretch[0] == stretch[stretch.size - 1] { return @outcome_of_key(stretch[0]) }
 
   @keys.clear()
   @keys.extend(stretch)
   @keys.dedup()
-  outcome = windows.outcome_of(@keys, @right, @search)
-  if has_one_key { @remembered = Remembered { key, outcome } }
+  windows.outcome_of(@keys, @right, @search)
+}
+
+// A repeated key can fill many stretches, and they share one search. The left list is in order, so
+// no other stretches can have the same keys as each other.
+fn Searcher.outcome_of_key(edit self, key: Int) -> Outcome {
+  claim is_outcome(result, [key], @right, @search)
+
+  if @remembered is some(last) and last.key == key { return last.outcome }
+  outcome = windows.outcome_of([key], @right, @search)
+  @remembered = Remembered { key, outcome }
   outcome
 }

@@ -1,5 +1,8 @@
 // Searches stretches against one right list, so that equal keys count once and cost little. This is
 // the start of step 2 of "Finding marks" in README.md.
+
+part searching_proof
+
 import ./finding_rules { is_outcome, is_valid }
 import ./rules { is_ascending }
 import ./terms { Outcome, Search }
@@ -25,6 +28,7 @@ pub fn Searcher.new(right: [Int], search: Search) -> Searcher {
 
   var different = copy right
   different.dedup()
+  proof different_keys_are_all_kept(different)
   Searcher { right: different, search }
 }
 
@@ -32,7 +36,10 @@ pub fn Searcher.outcome_of(edit self, stretch: [Int]) -> Outcome {
   proved require is_ascending(stretch) and not stretch.is_empty()
   claim is_outcome(result, stretch.deduped(), @right, @search)
 
-  if stretch[0] == stretch[stretch.size - 1] { return @outcome_of_key(stretch[0]) }
+  if stretch[0] == stretch[stretch.size - 1] {
+    proof equal_keys_leave_one(stretch, stretch[0])
+    return @outcome_of_key(stretch[0])
+  }
 
   @keys.clear()
   @keys.extend(stretch)

@@ -160,8 +160,6 @@ fn drop_backward(guesses: [Guess], edit skipped: List<SkippedStretch>) -> List<M
   kept = choice.longest_chain(marks)
   dropped = positions.unused_positions(marks.size, kept)
   for n, at in dropped {
-    invariant skipped.size == early.size + n
-    invariant every skip in skipped { early.has(skip) or is_a_dropped_guess(skip, guesses) }
     invariant every skip in skipped {
       every later in n..dropped.size { skip.position != guesses[dropped[later]].position }
     }

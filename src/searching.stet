@@ -36,10 +36,7 @@ pub fn Searcher.outcome_of(edit self, stretch: [Int]) -> Outcome {
   proved require is_ascending(stretch) and not stretch.is_empty()
   claim is_outcome(result, stretch.deduped(), @right, @search)
 
-  if stretch[0] == stretch[stretch.size - 1] {
-    proof equal_keys_leave_one(stretch, stretch[0])
-    return @outcome_of_key(stretch[0])
-  }
+  if stretch[0] == stretch[stretch.size - 1] { return @outcome_of_key(stretch[0]) }
 
   @keys.clear()
   @keys.extend(stretch)

@@ -1,4 +1,4 @@
-// Why repeats only have to be dropped once, and why one key stands for a stretch that it fills.
+// Why the right list's repeats only have to be dropped once.
 part of searching
 
 proof fn different_keys_are_all_kept(keys: [Int]) {
@@ -7,12 +7,4 @@ proof fn different_keys_are_all_kept(keys: [Int]) {
   claim keys.deduped() == keys
 
   if not keys.is_empty() { different_keys_are_all_kept(keys[..keys.size - 1]) }
-}
-
-proof fn equal_keys_leave_one(keys: [Int], key: Int) {
-  require not keys.is_empty(), every other in keys { other == key }
-  decreases keys.size
-  claim keys.deduped() == [key]
-
-  if keys.size > 1 { equal_keys_leave_one(keys[..keys.size - 1], key) }
 }

@@ -31,6 +31,7 @@ pub fn outcome_of(keys: [Int], right: [Int], search: Search) -> Outcome {
     support(keys, right, search, window) == backing(candidates, keys.size, window, search.width)
       and is_no_better(window, best, candidates, keys.size, search.width)
   } by {
+    // The list has every candidate, so counting in it gives the true support.
     backing_is_support(candidates, keys, right, search, window)
   }
 
@@ -109,6 +110,7 @@ fn best_range(candidates: [Candidate], key_count: Size, width: Int) -> Candidate
       invariant start <= at and backers == count_from(latest, start)
       decreases at - start
 
+      // Its key only stops backing the window if this was its latest candidate.
       proof a_candidate_leaves(latest, candidates, start, at)
       if latest[candidates[start].key_at] == start { backers -= 1 }
       start += 1
@@ -125,6 +127,7 @@ fn best_range(candidates: [Candidate], key_count: Size, width: Int) -> Candidate
         backing(candidates, key_count, window, width) <= backers
       }
     } by {
+      // Such a window's candidates are all from `start` up to this one.
       latest_gives_backing(latest, candidates, start, at + 1, window, width)
     }
 

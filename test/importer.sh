@@ -14,30 +14,22 @@ echo "Adding it gives no warning about panics, or about loops that may not termi
 stet add "$package" you/nearpair > "$work/added" 2>&1 || { cat "$work/added"; exit 1; }
 if grep -e panic -e terminate "$work/added"; then exit 1; fi
 
-use_readme_example() {
-  awk -v wanted="$1" '
-    /^```/ { inside = /stet/ && ++seen == wanted; next }
+# Prints README.md's code block of this language and number.
+readme_block() {
+  awk -v fence='```'"$1" -v wanted="$2" '
+    /^```/ { inside = $0 == fence && ++seen == wanted; next }
     inside { print }
-    inside && /^import / { print "\nmust only panic explicitly" }
-  ' "$package/README.md" > src/main.stet
+  ' "$package/README.md"
 }
 
-echo "README.md's examples can be released by a program that has to prove its indexes"
-use_readme_example 1
-stet prove
-test "$(stet run)" = "b-y 7
-a was lost"
-
-use_readme_example 2
-stet prove
-test "$(stet run)" = "250 is 651
-1000 is 1412
-[-1, 1, 0, 7, 0, 1]
-700 was lost"
-
-use_readme_example 3
-stet prove
-test "$(stet run)" = "[-50, 250, 1350]"
+echo "README.md's examples print what it says, in a program that has to prove its indexes"
+for number in 1 2 3; do
+  readme_block stet $number |
+    awk '{ print } /^import / { print "\nmust only panic explicitly" }' > src/main.stet
+  stet prove
+  stet run > "$work/printed"
+  readme_block text $number | diff -u - "$work/printed"
+done
 
 # Proves importer/NAME.stet.txt as the user's program, and runs it with the other arguments. It has
 # to print what's in importer/NAME.expected. The names end in .txt so that Stet doesn't take those

@@ -86,6 +86,9 @@ fn best_range(candidates: [Candidate], key_count: Size, width: Int) -> Candidate
   proved require every candidate in candidates { candidate.key_at < key_count }
   claim is_best_of(result, candidates, key_count, width)
 
+  // There's often nothing on one side of the best window, and this saves an allocation.
+  if candidates.is_empty() { return CandidateRange {} }
+
   // A key supports the window for as long as its latest candidate is in it.
   var latest = List.filled(key_count, -1), start: Size = 0, backers = 0, best = CandidateRange {}
   for at, top in candidates {
